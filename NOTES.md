@@ -1,0 +1,22 @@
+# Notes
+
+## Open questions
+- **What do the county's logs look like?** SPEC.md names no format, so README.md defines one, with
+  S and F markers for running defects. No log from a real crew has been tried.
+- **Do any codes depend on the direction of travel?** There's no list of codes, so none is
+  rewritten. A code or a remark that says "bends left" still says so in a reversed log.
+- **Are some codes not defects?** Every code counts as one, so a tap or a joint isn't called sound.
+- **What if the two logs give different lengths?** They're refused, since either choice would move
+  every defect in one of them, and could hide an unseen stretch.
+- **What if a running defect is still open where the camera stops?** The log is refused, since the
+  defect may run to the blockage, or the crew may have forgotten to close it long before.
+
+## Rules that must always hold
+1. **Reversal.** Reversing a log twice restores every distance and clock position exactly, and
+   reversing it once leaves each defect at the same spot on the pipe's wall.
+2. **Merging.** Two observations merge only when their codes agree and their positions fall within
+   the caller's tolerance.
+3. **Unseen.** A stretch that neither camera reached is never shown as sound. It's marked unseen.
+4. **Nothing lost.** Every observation of either crew is in the combined log exactly once, and none
+   is made up.
+5. **Same pipe.** Two logs are combined only if they're of one pipe, from its opposite ends.
