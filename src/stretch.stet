@@ -1,0 +1,99 @@
+// Distances along a pipe, and the stretches of it that cameras did and didn't reach.
+
+// A number of metres or feet. It's exact, so that reversing a log never rounds.
+pub type Measure = Decimal(3)
+pub type Distance = Measure where it >= 0
+
+// The pipe between two distances, which may be the same.
+pub data Stretch { start: Distance, end: Distance } where start <= end
+
+// Claims speak of the pipe in slivers. Sliver n lies between n and n + 1 thousandths from the
+// manhole, so that even the shortest gap has one in it.
+pub spec fn Stretch.covers(self, sliver: Int) -> Bool { @start.units <= sliver < @end.units }
+
+pub spec fn is_covered(stretches: [Stretch], sliver: Int) -> Bool {
+  any stretch in stretches { stretch.covers(sliver) }
+}
+
+pub spec fn is_inside_one(stretches: [Stretch], part: Stretch) -> Bool {
+  any stretch in stretches { stretch.contains(part) }
+}
+
+// Whether the stretches are in order, with some pipe between each and the next.
+pub spec fn are_separate(stretches: [Stretch]) -> Bool {
+  every j in 0..stretches.size {
+    every i in 0..j { stretches[i].end < stretches[j].start }
+  }
+}
+
+pub fn Stretch.contains(self, part: Stretch) -> Bool { @start <= part.start and part.end <= @end }
+
+// Returns the same stretch, measured from the other end of a pipe.
+pub fn Stretch.reversed(self, length: Distance) -> Stretch {
+  proved require @end <= length
+
+  Stretch { start: length - @end, end: length - @start }
+}
+
+// Sorts the stretches, and joins those that overlap or touch. No gap is too small to keep.
+pub fn union(stretches: [Stretch]) -> List<Stretch> {
+  claim are_separate(result)
+  claim every sliver: Int {
+    if is_covered(result, sliver) { is_covered(stretches, sliver) }
+  }
+
+  claim every stretch in stretches { is_inside_one(result, stretch) }
+  claim every joined in result {
+    any stretch in stretches { stretch.end == joined.end }
+  }
+
+  in_order = stretches.sorted_by(stretch => stretch.start)
+  var joined = List<Stretch>()
+  for at, stretch in in_order {
+    invariant are_separate(joined)
+    invariant every each in joined {
+      every i in at..in_order.size { each.start <= in_order[i].start }
+    }
+
+    invariant every sliver: Int {
+      if is_covered(joined, sliver) { is_covered(stretches, sliver) }
+    }
+
+    invariant every i in 0..at { is_inside_one(joined, in_order[i]) }
+    invariant every each in joined {
+      any given in stretches { given.end == each.end }
+    }
+
+    if joined.last() is some(last) and stretch.start <= last.end {
+      joined[joined.size - 1] = Stretch { start: last.start, end: max(last.end, stretch.end) }
+    } else {
+      joined.push(stretch)
+    }
+  }
+
+  joined
+}
+
+// Returns the parts of a pipe that the stretches leave out, in order.
+pub fn gaps(stretches: [Stretch], length: Distance) -> List<Stretch> {
+  proved require are_separate(stretches), every stretch in stretches { stretch.end <= length }
+  claim every gap in result { gap.start < gap.end <= length }
+  claim every sliver in 0..length.units {
+    is_covered(result, sliver) == not is_covered(stretches, sliver)
+  }
+
+  var found = List<Stretch>(), reached: Distance = 0
+  for at, stretch in stretches {
+    invariant reached == if at == 0 { 0 } else { stretches[at - 1].end }
+    invariant every gap in found { gap.start < gap.end <= reached }
+    invariant every sliver in 0..reached.units {
+      is_covered(found, sliver) == not is_covered(stretches, sliver)
+    }
+
+    if reached < stretch.start { found.push(Stretch { start: reached, end: stretch.start }) }
+    reached = stretch.end
+  }
+
+  if reached < length { found.push(Stretch { start: reached, end: length }) }
+  found
+}
