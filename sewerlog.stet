@@ -2,3 +2,13 @@
 
 // A panic would stop the county's program, so each index and sum has to be proved.
 must only panic explicitly
+
+import ./src/observation { Observation }
+import ./src/survey { Pipe, Survey }
+
+// Returns the pipe's name, manholes and length.
+export fn pipe_of(survey: Survey) -> Pipe { survey.pipe }
+
+// Lends the survey's observations, in the order that its log opens them. Those of a reversed or
+// combined survey aren't in order of distance.
+export fn observations_of(survey: Survey) -> [Observation] { survey.observations }

@@ -1,0 +1,75 @@
+// What a log says about a pipe: which parts of it were seen, and what was found there.
+
+import ./observation { Observation }
+import ./stretch { Distance, Stretch, are_separate, is_covered, is_inside_one }
+
+pub table Unit | symbol: Str {
+  metres       | "m"
+  feet         | "ft"
+}
+
+// A pipe, as it's seen from one end. Distances are from the start manhole, and clock positions are
+// as they look when facing the end manhole.
+pub data Pipe { name: Text, start_manhole: Text, end_manhole: Text, length: Distance, unit: Unit }
+
+pub fn Pipe.reversed(self) -> Pipe {
+  Pipe { ..self, start_manhole: @end_manhole, end_manhole: @start_manhole }
+}
+
+// One crew's log of a pipe, or several that were combined.
+pub type Survey {
+  pub readonly pipe: Pipe,
+  pub readonly seen: List<Stretch>,
+  pub readonly observations: List<Observation>,
+}
+  claim are_separate(@seen)
+  claim every stretch in @seen { stretch.end <= @pipe.length }
+  claim every each in @observations { is_inside_one(@seen, each.extent()) }
+
+// Makes a survey from the runs of its cameras, which may overlap.
+pub fn Survey.new(
+  take pipe: Pipe,
+  runs: [Stretch],
+  take observations: List<Observation>,
+) -> Survey {
+  proved require every run in runs { run.end <= pipe.length }
+  proved require every each in observations { is_inside_one(runs, each.extent()) }
+  claim result.pipe == old pipe and result.observations == old observations
+  claim every sliver: Int { result.has_seen(sliver) == is_covered(runs, sliver) }
+
+  Survey { pipe, seen: stretch.union(runs), observations }
+}
+
+pub spec fn Survey.has_seen(self, sliver: Int) -> Bool { is_covered(@seen, sliver) }
+
+// Returns the stretches that no camera reached, in order.
+export fn Survey.unseen(self) -> List<Stretch> {
+  // **Unseen.**
+  claim every sliver in 0..@pipe.length.units {
+    is_covered(result, sliver) == not @has_seen(sliver)
+  }
+
+  stretch.gaps(@seen, @pipe.length)
+}
+
+// Returns the survey as if it had been made from the other manhole. Each observation keeps its
+// index.
+export fn Survey.reversed(self) -> Survey {
+  // **Reversal.** Everything stays at the same spot in the pipe.
+  claim result.pipe == @pipe.reversed() and result.observations.size == @observations.size
+  claim every i, each in @observations { result.observations[i].faces(each, @pipe.length) }
+  claim every sliver: Int {
+    result.has_seen(sliver) == @has_seen(@pipe.length.units - 1 - sliver)
+  }
+
+  Survey {
+    pipe: @pipe.reversed(),
+    seen: @seen.reversed().map(each => each.reversed(@pipe.length)),
+    observations: @observations.map(each => each.reversed(@pipe.length)),
+  }
+}
+
+pub proof fn reversing_twice_restores(survey: Survey) {
+  // **Reversal.**
+  claim survey.reversed().reversed() == survey
+}

@@ -1,0 +1,39 @@
+import ./arc { Arc }
+import ./observation { Mark }
+
+fn mark(distance: Distance, clock: Str, remark: Str = "") -> Mark {
+  Mark { distance, clock: Arc.read(clock), remark }
+}
+
+fn blocked_survey() -> Survey {
+  pipe = Pipe { name: "P-1", start_manhole: "A", end_manhole: "B", length: 60.1, unit: :metres }
+  Survey.new(
+    pipe,
+    [Stretch { start: 1, end: 20 }],
+    [
+      Observation { code: "RF", start: mark(3.3, "03") },
+      Observation {
+        code: "CS",
+        start: mark(10, "01-02", "hairline"),
+        end: mark(15, "04-05", "open"),
+      },
+    ],
+  )
+}
+
+test "a reversed survey is measured from the other manhole, with left and right exchanged" {
+  reversed = blocked_survey().reversed()
+  expect reversed.pipe.start_manhole == "B" and reversed.pipe.end_manhole == "A"
+  expect reversed.observations[0] == Observation { code: "RF", start: mark(56.8, "09") }
+}
+
+test "a reversed running defect opens where it closed" {
+  crack = blocked_survey().reversed().observations[1]
+  expect crack.start == mark(45.1, "07-08", "open")
+  expect crack.end == mark(50.1, "10-11", "hairline")
+}
+
+test "what was unseen is still unseen from the other end" {
+  expect blocked_survey().reversed().unseen()
+    == [Stretch { start: 0, end: 40.1 }, Stretch { start: 59.1, end: 60.1 }]
+}
