@@ -1,0 +1,36 @@
+fn tidied(line: Str) -> Text { "{Entry.read(line)}" }
+
+test tidied {
+  "0 start"                       => "0.0     START"
+  "100 STOP"                      => "100.0   STOP"
+  "23.50 UNSEEN 23.501"           => "23.5    UNSEEN 23.501"
+  "\t4.2\trf  3"                  => "4.2     RF 03"
+  "12.4 CL S01 10-2;Hairline; é " => "12.4    CL S1 10-02 ; Hairline; é"
+  "18 cl f1"                      => "18.0    CL F1"
+  "5 FC ;"                        => "5.0     FC"
+  "9223372036854775.807 STOP"     => "9223372036854775.807 STOP"
+}
+
+fn problem_in(line: Str) -> Problem? {
+  _ = Entry.read(line) catch problem { return problem }
+  none
+}
+
+test problem_in {
+  "; only a remark"         => some(:bad_distance)
+  "-1 CL"                   => some(:bad_distance)
+  "1.2345 CL"               => some(:bad_distance)
+  "1,5 CL"                  => some(:bad_distance)
+  "9223372036854775.808 CL" => some(:bad_distance)
+  "1 UNSEEN"                => some(:bad_distance)
+  "2 UNSEEN 1"              => some(:ends_before_start)
+  "1"                       => some(:bad_code)
+  "1 S1 12"                 => some(:bad_code)
+  "1 10-02"                 => some(:bad_code)
+  "1 CL,S1"                 => some(:bad_code)
+  "1 CL 13"                 => some(:bad_clock)
+  "1 CL SX"                 => some(:bad_clock)
+  "1 CL 10 02"              => some(:extra_words)
+  "1 STOP 12"               => some(:extra_words)
+  "1 STOP ; roots"          => some(:remark_without_code)
+}
