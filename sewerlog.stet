@@ -4,6 +4,7 @@
 must only panic explicitly
 
 import ./src/observation { Observation }
+import ./src/reading
 import ./src/survey { Pipe, Survey }
 
 // Returns the pipe's name, manholes and length.

@@ -1,0 +1,107 @@
+import ./arc { Arc }
+import ./samples { from_a, log_between }
+
+const elm_street = """
+  # Elm Street, second crew
+  length 61.5 FT
+  Pipe P-1042
+  from MH 104
+  to\tMH 105
+
+  0.5 START
+  4.2 RF 03 ; at a joint
+  12.4 CL S01 12
+  13 DS S2
+  18 CL F1
+  20 DS F2 05-07 ; thinning
+  23.5 STOP
+  23.5 UNSEEN 61.5
+  """
+
+test "a log with every kind of line is read" {
+  read = parse(elm_street)
+  expect read.pipe == Pipe {
+    name: "P-1042",
+    start_manhole: "MH 104",
+    end_manhole: "MH 105",
+    length: 61.5,
+    unit: :feet,
+  }
+
+  expect read.seen == [Stretch { start: 0.5, end: 23.5 }]
+
+  (right, top, floor) = (Arc.read("3"), Arc.read("12"), Arc.read("5-7"))
+  expect read.observations == [
+    Observation { code: "RF", start: Mark { distance: 4.2, clock: right, remark: "at a joint" } },
+    Observation {
+      code: "CL",
+      start: Mark { distance: 12.4, clock: top },
+      end: Mark { distance: 18, clock: top },
+    },
+    Observation {
+      code: "DS",
+      start: Mark { distance: 13, clock: floor },
+      end: Mark { distance: 20, clock: floor, remark: "thinning" },
+    },
+  ]
+}
+
+test "a log that was saved on Windows reads the same" {
+  expect parse("\u{feff}{elm_street.replace("\n", "\r\n")}") == parse(elm_street)
+}
+
+test "a log that's cut short is refused, or has seen nothing, or has lost nothing" {
+  cut = parse(elm_street.bytes[..each(0..elm_street.size)]) catch _ { return }
+  expect cut.seen.is_empty() or cut == parse(elm_street)
+}
+
+test "a camera may back up, try again, and use a closed marker's number again" {
+  read = from_a("0 START | 5 A S1 | 6 A F1 | 2 B S1 | 3 B F1 | 8 STOP | 7 START | 9 STOP")
+  expect read.observations.map(each => each.extent())
+    == [Stretch { start: 5, end: 6 }, Stretch { start: 2, end: 3 }]
+  expect read.seen == [Stretch { start: 0, end: 9 }]
+}
+
+fn refusal(log: [u8]) -> Text {
+  _ = parse(log) catch bad { return "{bad.line} {bad.problem.name}" }
+  "accepted"
+}
+
+test refusal {
+  ""                                    => "1 missing_header"
+  "pipe P\nfrom A\nlength 9 m\n0 START" => "1 missing_header"
+  "pipe P\ncrew Ann"                    => "2 bad_header"
+  "pipe"                                => "1 bad_header"
+  "pipe P\n\npipe Q"                    => "3 repeated_header"
+  "pipe P\nfrom A\nto A\nlength 9 m"    => "3 same_manhole"
+  "pipe P\nfrom A\nto B\nlength 9"      => "4 bad_length"
+  "pipe P\nfrom A\nto B\nlength 0 m"    => "4 bad_length"
+  "pipe P\nfrom A\nto B\nlength 9 yd"   => "4 bad_length"
+}
+
+expect refusal(concat(["pipe P\nfrom ", [0xe9]])) == "2 not_utf8"
+
+fn body_refusal(entries: Str) -> Text { refusal(log_between("A", "B", entries)) }
+
+// The first entry is on line 5.
+test body_refusal {
+  "0 START | 1 CL 13"                    => "6 bad_clock"
+  "0 START | length 5 m"                 => "6 bad_distance"
+  "0 START | 20.001 STOP"                => "6 beyond_pipe"
+  "1 CL"                                 => "5 outside_run"
+  "1 STOP"                               => "5 outside_run"
+  "2 START | 1 CL | 3 STOP"              => "6 outside_run"
+  "0 START | 1 CL S1 | 4 CL F1 | 3 STOP" => "6 outside_run"
+  "0 START | 1 CL"                       => "5 never_stopped"
+  "0 START | 1 START | 2 STOP"           => "5 never_stopped"
+  "2 START | 1 STOP"                     => "6 ends_before_start"
+  "0 START | 2 CL S1 | 1 CL F1"          => "7 ends_before_start"
+  "0 START | 1 CL S1 | 2 RF S1"          => "7 marker_in_use"
+  "0 START | 1 CL F1"                    => "6 marker_not_open"
+  "0 START | 1 CL S1 | 2 RF F1"          => "7 marker_not_open"
+  "0 START | 1 CL S1 | 2 STOP"           => "6 never_closed"
+  "0 START | 1 UNSEEN 2 | 9 STOP"        => "6 unseen_but_not_a_gap"
+  "0 START | 9 STOP | 8 UNSEEN 20"       => "7 unseen_but_not_a_gap"
+  "0 UNSEEN 21"                          => "5 unseen_but_not_a_gap"
+  "0 START | 9 STOP | 10 UNSEEN 11"      => "accepted"
+}
