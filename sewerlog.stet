@@ -6,6 +6,7 @@ must only panic explicitly
 import ./src/observation { Observation }
 import ./src/reading
 import ./src/survey { Pipe, Survey }
+import ./src/writing
 
 // Returns the pipe's name, manholes and length.
 export fn pipe_of(survey: Survey) -> Pipe { survey.pipe }
