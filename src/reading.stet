@@ -172,8 +172,7 @@ fn Body.add(edit self, entry: Entry, line: Int) fails BadLog {
 // stretch that it warns of would be shown as sound.
 fn check_unseen(marked: [(Stretch, Int)], gaps: [Stretch]) fails BadLog {
   for (part, line) in marked {
-    nearest = gaps.get(gaps.partition_point(gap => gap.end < part.end))
-    if not (nearest is some(gap) and gap.contains(part)) {
+    if stretch.enclosing(gaps, part) is none {
       fail BadLog { line, problem: :unseen_but_not_a_gap }
     }
   }

@@ -28,6 +28,15 @@ pub spec fn are_separate(stretches: [Stretch]) -> Bool {
 
 pub fn Stretch.contains(self, part: Stretch) -> Bool { @start <= part.start and part.end <= @end }
 
+// Returns the stretch that contains `part`. They have to be separate, for a binary search.
+pub fn enclosing(stretches: [Stretch], part: Stretch) -> Stretch? {
+  claim if result is some(found) { stretches.has(found) and found.contains(part) }
+  claim if are_separate(stretches) and is_inside_one(stretches, part) { result is not none }
+
+  nearest = try stretches.get(stretches.partition_point(stretch => stretch.end < part.end))
+  if nearest.contains(part) { nearest } else { none }
+}
+
 // Returns the same stretch, measured from the other end of a pipe.
 pub fn Stretch.reversed(self, length: Distance) -> Stretch {
   proved require @end <= length
