@@ -3,6 +3,7 @@
 // A panic would stop the county's program, so each index and sum has to be proved.
 must only panic explicitly
 
+import ./src/combining
 import ./src/observation { Observation }
 import ./src/reading
 import ./src/survey { Pipe, Survey }

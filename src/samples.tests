@@ -12,6 +12,7 @@ pub fn log_between(start: Str, end: Str, entries: Str) -> Text {
 }
 
 pub fn from_a(entries: Str) -> Survey { parse(log_between("A", "B", entries)) }
+pub fn from_b(entries: Str) -> Survey { parse(log_between("B", "A", entries)) }
 
 // Generated surveys have few codes and places, so that their observations often meet.
 pub type Place = Int where 0 <= it <= 8

@@ -1,0 +1,143 @@
+// Rewrites surveys that were made from opposite ends of a pipe as one.
+
+import ./matching { Source, pair_up }
+import ./observation { Mark, Observation }
+import ./stretch { Distance, is_inside_one }
+import ./survey { Pipe, Survey }
+import ./tolerance { Tolerance }
+
+// Why two surveys weren't combined.
+pub table Refusal    | reason: Str {
+  different_pipes    | "the logs name different pipes"
+  not_opposite_ends  | "each log has to start at the manhole that the other heads for"
+  different_units    | "one log is in metres and the other in feet"
+  different_lengths  | "the logs give different lengths for the pipe"
+  negative_tolerance | "a tolerance can't be negative"
+}
+
+export fn Refusal.message(self) -> Str { @reason }
+
+// A combined survey, and where each of its observations came from, at the same index.
+pub data Combined { survey: Survey, sources: List<Source> }
+
+// Turns the second survey around, and combines it with the first. The result is measured from the
+// first's manhole.
+export fn combine(first: Survey, second: Survey, limit: Tolerance) -> Combined fails Refusal {
+  spec ours = first.observations
+  spec theirs = second.reversed().observations
+
+  // **Same pipe.**
+  claim succeeds
+    == (second.pipe == first.pipe.reversed() and limit.distance >= 0 and limit.hours >= 0)
+  claim if succeeds { result.survey.pipe == first.pipe }
+
+  // **Unseen.** A part of the pipe counts as seen exactly when one of the cameras saw it.
+  claim if succeeds {
+    every sliver: Int {
+      result.survey.has_seen(sliver)
+        == (first.has_seen(sliver) or second.has_seen(first.pipe.length.units - 1 - sliver))
+    }
+  }
+
+  // **Merging.**
+  claim if succeeds {
+    every source in result.sources { source.is_allowed(ours, theirs, result.survey.seen, limit) }
+  }
+
+  // **Nothing lost.**
+  claim if succeeds {
+    every i in 0..ours.size { result.sources.count(source => source.first == i) == 1 }
+      and every j in 0..theirs.size { result.sources.count(source => source.second == j) == 1 }
+  }
+
+  claim if succeeds {
+    result.survey.observations.size == result.sources.size and every k, source in result.sources {
+      comes_from(result.survey.observations[k], source, ours, theirs)
+    }
+  }
+
+  if mismatch(first.pipe, second.pipe) is some(refusal) { fail refusal }
+  if limit.distance < 0 or limit.hours < 0 { fail :negative_tolerance }
+
+  turned = second.reversed()
+  seen = stretch.union(first.seen + turned.seen)
+  sources = pair_up(first.observations, turned.observations, seen, limit)
+  observations =
+    sources.map(source => observation_from(source, first.observations, turned.observations))
+  Combined { survey: Survey.new(first.pipe, seen, observations), sources }
+}
+
+fn mismatch(first: Pipe, second: Pipe) -> Refusal? {
+  if first.name != second.name { return :different_pipes }
+  if first.start_manhole != second.end_manhole or first.end_manhole != second.start_manhole {
+    return :not_opposite_ends
+  }
+
+  if first.unit != second.unit { return :different_units }
+  if first.length != second.length { :different_lengths } else { none }
+}
+
+fn observation_from(source: Source, first: [Observation], second: [Observation]) -> Observation {
+  proved require if source.first is some(i) { i < first.size }
+  proved require if source.second is some(j) { j < second.size }
+
+  match (source.first, source.second) {
+    (some(i), some(j)) => merged(first[i], second[j])
+    (some(i), none) => first[i]
+    (none, some(j)) => second[j]
+    (none, none) => panic("a source has at least one index")
+  }
+}
+
+// Takes the first crew's reading, and not an average that nobody recorded. But a running defect
+// takes the outer distance at each end, so that no part of it that either crew saw becomes sound.
+fn merged(a: Observation, b: Observation) -> Observation {
+  if not a.is_running() {
+    return Observation { code: a.code, start: merged_mark(a.start, b.start, a.start.distance) }
+  }
+
+  Observation {
+    code: a.code,
+    start: merged_mark(a.start, b.start, min(a.start.distance, b.start.distance)),
+    end: merged_mark(a.last(), b.last(), max(a.last().distance, b.last().distance)),
+  }
+}
+
+fn merged_mark(a: Mark, b: Mark, distance: Distance) -> Mark {
+  Mark { distance, clock: a.clock, remark: joined_remarks(a.remark, b.remark) }
+}
+
+fn joined_remarks(a: Str, b: Str) -> Text {
+  if a.is_empty() or a == b { b } else if b.is_empty() { a } else { "{a} / {b}" }
+}
+
+// Whether an observation is a copy of the one that its source names, or a merger of the two.
+spec fn comes_from(
+  made: Observation,
+  source: Source,
+  first: [Observation],
+  second: [Observation],
+) -> Bool {
+  match (source.first, source.second) {
+    (some(i), some(j)) =>
+      i < first.size and j < second.size and stands_for(made, first[i], second[j])
+    (some(i), none) => i < first.size and made == first[i]
+    (none, some(j)) => j < second.size and made == second[j]
+    (none, none) => false
+  }
+}
+
+spec fn stands_for(made: Observation, a: Observation, b: Observation) -> Bool {
+  is_in_place = if a.is_running() {
+    made.start.distance == min(a.start.distance, b.start.distance)
+      and made.last().distance == max(a.last().distance, b.last().distance)
+  } else {
+    made.start.distance == a.start.distance
+  }
+
+  is_in_place
+    and made.code == a.code
+    and made.is_running() == a.is_running()
+    and made.start.clock == a.start.clock
+    and made.last().clock == a.last().clock
+}
