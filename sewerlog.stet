@@ -4,6 +4,7 @@
 must only panic explicitly
 
 import ./src/combining
+import ./src/condition
 import ./src/observation { Observation }
 import ./src/reading
 import ./src/survey { Pipe, Survey }
