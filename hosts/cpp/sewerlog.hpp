@@ -1,0 +1,166 @@
+// The library's C interface, with C++20 ownership and exceptions. sewerlog.h documents the structs
+// and what each call does. Every distance is in thousandths of the log's unit, so 1.5 m is 1500.
+#pragma once
+
+#include "sewerlog.h"
+
+#include <optional>
+#include <span>
+#include <stdexcept>
+#include <string>
+#include <string_view>
+#include <utility>
+#include <vector>
+
+// The C structs are hidden, and a class may not be more visible than its fields.
+#pragma GCC visibility push(hidden)
+
+namespace sewerlog {
+
+// The library's text has no zero byte after it.
+inline std::string_view view(const sewerlog_Text &text) { return {text.data, text.size}; }
+inline std::string_view view(const sewerlog_Str &text) { return {text.data, text.size}; }
+
+namespace detail {
+
+inline void drop(sewerlog_Pipe *value) { sewerlog_drop_Pipe(value); }
+inline void drop(sewerlog_SectionList *value) { sewerlog_drop_SectionList(value); }
+inline void drop(sewerlog_SourceList *value) { sewerlog_drop_SourceList(value); }
+inline void drop(sewerlog_StretchList *value) { sewerlog_drop_StretchList(value); }
+inline void drop(sewerlog_Survey *value) { sewerlog_drop_Survey(value); }
+inline void drop(sewerlog_Text *value) { sewerlog_drop_Text(value); }
+
+// Frees a value that the library made, unless it has been moved away.
+template <class T> class Owned {
+public:
+  explicit Owned(T value) : value_(value) {}
+  Owned(Owned &&other) noexcept : value_(std::exchange(other.value_, std::nullopt)) {}
+  Owned &operator=(Owned other) noexcept {
+    std::swap(value_, other.value_);
+    return *this;
+  }
+  ~Owned() {
+    if (value_) drop(&*value_);
+  }
+
+  const T *get() const { return &value_.value(); }
+  const T *operator->() const { return get(); }
+
+private:
+  std::optional<T> value_;
+};
+
+// Calls the library, and throws if it runs out of memory, which would otherwise abort the process.
+template <class Result, class... Parameters, class... Arguments>
+Result call(Result (*function)(Parameters...), Arguments... arguments) {
+  Result result;
+  if (sewerlog_TRY(nullptr, result = function(arguments...)) != sewerlog_RETURNED) {
+    throw std::runtime_error(sewerlog_stopped());
+  }
+  return result;
+}
+
+inline std::string take_text(sewerlog_Text text) {
+  Owned owner(text);
+  return std::string(view(text));
+}
+
+template <class List> auto take_list(List list) {
+  Owned owner(list);
+  return std::vector(list.data, list.data + list.size);
+}
+
+inline sewerlog_Survey reversed(const sewerlog_Survey *survey) {
+  sewerlog_Survey result;
+  sewerlog_Survey_reversed(survey, &result);
+  return result;
+}
+
+} // namespace detail
+
+struct BadLog : std::runtime_error {
+  explicit BadLog(const sewerlog_BadLog &bad)
+      : runtime_error(detail::take_text(detail::call(sewerlog_BadLog_message, &bad))),
+        line(bad.line), problem(bad.problem) {}
+
+  int64_t line;
+  sewerlog_Problem problem;
+};
+
+struct Refusal : std::runtime_error {
+  explicit Refusal(sewerlog_Refusal why)
+      : runtime_error(std::string(view(sewerlog_Refusal_message(why)))), reason(why) {}
+
+  sewerlog_Refusal reason;
+};
+
+struct Pipe {
+  std::string name, start_manhole, end_manhole;
+  sewerlog_Decimal3 length;
+  sewerlog_Unit unit;
+};
+
+struct Combined;
+
+// A survey never changes, so any number of threads may use one at once.
+class Survey {
+public:
+  // Throws BadLog.
+  static Survey parse(std::string_view log) {
+    sewerlog_Bytes bytes{reinterpret_cast<const uint8_t *>(log.data()), log.size()};
+    auto result = detail::call(sewerlog_parse, bytes);
+    if (result.kind != sewerlog_SurveyOrBadLog_ok) throw BadLog(result.failed);
+    return Survey(result.ok);
+  }
+
+  Pipe pipe() const {
+    detail::Owned pipe(detail::call(sewerlog_pipe_of, handle_.get()));
+    return {std::string(view(pipe->name)), std::string(view(pipe->start_manhole)),
+            std::string(view(pipe->end_manhole)), pipe->length, pipe->unit};
+  }
+
+  // These are lent, and last as long as the survey does.
+  std::span<const sewerlog_Observation> observations() const & {
+    auto slice = sewerlog_observations_of(handle_.get());
+    return {slice.data, slice.size};
+  }
+  void observations() const && = delete;
+
+  std::vector<sewerlog_Stretch> unseen() const {
+    return detail::take_list(detail::call(sewerlog_Survey_unseen, handle_.get()));
+  }
+
+  std::vector<sewerlog_Section> sections() const {
+    return detail::take_list(detail::call(sewerlog_sections, handle_.get()));
+  }
+
+  Survey reversed() const { return Survey(detail::call(detail::reversed, handle_.get())); }
+
+  std::string write() const {
+    return detail::take_text(detail::call(sewerlog_write, handle_.get()));
+  }
+
+private:
+  explicit Survey(sewerlog_Survey handle) : handle_(handle) {}
+  friend Combined combine(const Survey &, const Survey &, sewerlog_Tolerance);
+
+  detail::Owned<sewerlog_Survey> handle_;
+};
+
+struct Combined {
+  Survey survey;
+  std::vector<sewerlog_Source> sources; // One for each of the survey's observations.
+};
+
+// Throws Refusal.
+inline Combined combine(const Survey &first, const Survey &second, sewerlog_Tolerance tolerance) {
+  auto result =
+      detail::call(sewerlog_combine, first.handle_.get(), second.handle_.get(), &tolerance);
+  if (result.kind != sewerlog_CombinedOrRefusal_ok) throw Refusal(result.failed);
+  Survey survey(result.ok.survey);
+  return {std::move(survey), detail::take_list(result.ok.sources)};
+}
+
+} // namespace sewerlog
+
+#pragma GCC visibility pop

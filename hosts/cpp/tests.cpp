@@ -1,0 +1,124 @@
+// Tests the library as a C++ program sees it.
+#undef NDEBUG
+#include "sewerlog.hpp"
+
+#include <cassert>
+#include <cstdlib>
+#include <thread>
+
+using namespace sewerlog;
+
+namespace {
+
+constexpr sewerlog_Tolerance usual{.distance = 300, .hours = 1};
+
+Survey from_a(const std::string &entries) {
+  return Survey::parse("pipe P-1\nfrom A\nto B\nlength 20 m\n" + entries);
+}
+
+Survey from_b(const std::string &entries) {
+  return Survey::parse("pipe P-1\nfrom B\nto A\nlength 20 m\n" + entries);
+}
+
+template <class Error> Error thrown_by(auto action) {
+  try {
+    action();
+  } catch (const Error &error) {
+    return error;
+  }
+  throw std::logic_error("nothing was thrown");
+}
+
+void reversing_mirrors_and_restores() {
+  Survey original = from_a("0 START\n0.1 CL S1 01-03 ; é\n7.777 CL F1\n8 STOP");
+  Survey turned = original.reversed();
+  assert(turned.pipe().start_manhole == "B" && turned.pipe().length == 20'000);
+
+  const auto &crack = turned.observations()[0];
+  assert(view(crack.code) == "CL" && crack.start.distance == 12'223);
+  assert(crack.start.clock.value.start == 9 && crack.start.clock.value.sweep == 2);
+  assert(crack.end.is_some && crack.end.value.distance == 19'900);
+  assert(view(crack.end.value.remark) == "é");
+
+  turned = turned.reversed();
+  assert(turned.write() == original.write());
+}
+
+void merging_follows_the_tolerance() {
+  Survey first = from_a("0 START\n9 RF 03\n12 STOP");
+  Survey second = from_b("0 START\n1 DS\n10.7 RF 08\n12 STOP");
+  auto sources = combine(first, second, usual).sources;
+  assert(sources.size() == 2);
+  assert(sources[0].first.is_some && sources[0].first.value == 0);
+  assert(sources[0].second.is_some && sources[0].second.value == 1);
+  assert(!sources[1].first.is_some && sources[1].second.value == 0);
+
+  assert(combine(first, second, {.distance = 299, .hours = 1}).sources.size() == 3);
+  assert(combine(first, second, {.distance = 300, .hours = 0}).sources.size() == 3);
+}
+
+void the_gap_is_unseen() {
+  Survey whole = combine(from_a("0 START\n8 STOP"), from_b("0 START\n9 STOP"), usual).survey;
+  auto unseen = whole.unseen();
+  assert(unseen.size() == 1 && unseen[0].start == 8'000 && unseen[0].end == 11'000);
+
+  auto sections = whole.sections();
+  assert(sections.size() == 3 && sections[1].condition == sewerlog_Condition_unseen);
+  assert(sections[0].condition == sewerlog_Condition_sound && sections[0].stretch.end == 8'000);
+  assert(from_a("0 START\n20 STOP").unseen().empty());
+}
+
+void bad_input_throws() {
+  auto bad = thrown_by<BadLog>([] { from_a("0 START\n21 STOP"); });
+  assert(bad.line == 6 && bad.problem == sewerlog_Problem_beyond_pipe);
+  assert(std::string(bad.what()) == "line 6: this is past the end of the pipe");
+  assert(thrown_by<BadLog>([] { Survey::parse("\xff"); }).problem == sewerlog_Problem_not_utf8);
+  assert(thrown_by<BadLog>([] { Survey::parse({}); }).problem == sewerlog_Problem_missing_header);
+
+  auto same_end = thrown_by<Refusal>([] { combine(from_a(""), from_a(""), usual); });
+  assert(same_end.reason == sewerlog_Refusal_not_opposite_ends);
+  auto negative = thrown_by<Refusal>([] { combine(from_a(""), from_b(""), {-1, 0}); });
+  assert(negative.reason == sewerlog_Refusal_negative_tolerance);
+}
+
+void threads_share_surveys() {
+  Survey first = from_a("0 START\n9 RF\n12 STOP"), second = from_b("0 START\n11 RF\n12 STOP");
+  std::string expected = combine(first, second, usual).survey.write();
+  std::vector<std::jthread> threads;
+  for (int count = 0; count < 4; count++) {
+    threads.emplace_back([&] {
+      for (int round = 0; round < 500; round++) {
+        assert(combine(first, second, usual).survey.write() == expected);
+      }
+    });
+  }
+}
+
+bool is_out_of_memory = false;
+
+void running_out_of_memory_throws() {
+  Survey survey = from_a("0 START\n9 RF\n12 STOP");
+  std::string before = survey.write();
+  is_out_of_memory = true;
+  thrown_by<std::runtime_error>([&] { survey.reversed(); });
+  is_out_of_memory = false;
+  assert(survey.write() == before);
+}
+
+} // namespace
+
+int main() {
+  static sewerlog_Allocator allocator{};
+  allocator.allocate = [](size_t size) { return is_out_of_memory ? nullptr : std::malloc(size); };
+  allocator.allocate_zeros = [](size_t size) { return std::calloc(size, 1); };
+  allocator.resize = std::realloc;
+  allocator.release = std::free;
+  sewerlog_use_allocator(&allocator);
+
+  reversing_mirrors_and_restores();
+  merging_follows_the_tolerance();
+  the_gap_is_unseen();
+  bad_input_throws();
+  threads_share_surveys();
+  running_out_of_memory_throws();
+}
