@@ -13,3 +13,46 @@ sanitize="-fsanitize=address,undefined -fno-sanitize-recover=all"
 cc $sanitize -c dist/c/sewerlog_rt.c -o dist/sewerlog_rt.o
 compile $sanitize hosts/cpp/tests.cpp dist/sewerlog_rt.o -o dist/tests
 dist/tests
+
+compile hosts/cpp/sewer.cpp -o dist/sewer
+
+# Runs the caller, and expects the exit code in $1. What it prints goes to dist/output.
+run() {
+  expected=$1
+  shift
+  code=0
+  dist/sewer "$@" >dist/output 2>&1 || code=$?
+  [ "$code" = "$expected" ] || { echo "sewer $*: exited with $code" >&2; exit 1; }
+}
+
+run 0 combine examples/from-104.log examples/from-105.log 300 1
+diff dist/output examples/combined.log
+
+run 0 reverse examples/combined.log
+mv dist/output dist/reversed.log
+run 0 reverse dist/reversed.log
+diff dist/output examples/combined.log
+
+run 0 sections dist/reversed.log
+grep -qx '31.400 38.000 unseen' dist/output
+
+run 1 combine examples/from-104.log examples/from-104.log 300 1
+grep -q 'has to start at the manhole' dist/output
+run 1 combine examples/from-104.log examples/from-105.log 0.3 1
+grep -q 'expected a whole number' dist/output
+run 1 reverse package.stet
+grep -q 'package.stet: line 1: ' dist/output
+run 1 reverse examples
+grep -q "can't be read" dist/output
+run 2
+
+# A log far longer than a crew's, whose 200,000 observations all merge with those of its reversal.
+awk 'BEGIN {
+  print "pipe P\nfrom A\nto B\nlength 10001 m\n0 START"
+  for (i = 0; i < 100000; i++) printf "%.1f RF 03\n%.1f CL S1\n%.1f CL F1\n", i / 10, i / 10, i / 10 + 1
+  print "10001 STOP"
+}' >dist/long.log
+run 0 reverse dist/long.log
+mv dist/output dist/reversed.log
+run 0 combine dist/reversed.log dist/long.log 300 1
+cmp dist/output dist/reversed.log
