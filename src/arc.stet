@@ -29,6 +29,14 @@ pub spec fn Arc.reaches(self, other: Arc, hours: Int) -> Bool {
   widened >= 12 or (other.start - @start + hours).floor_mod(12) + other.sweep <= widened
 }
 
+// **Merging.** Two single hours agree just when they're that close on a clock's face.
+pub proof fn spots_are_compared_the_short_way_round(a: Arc, b: Arc, hours: Sweep) {
+  require a.sweep == 0 and b.sweep == 0
+
+  spec apart = (a.start - b.start).abs()
+  claim a.reaches(b, hours) == (min(apart, 12 - apart) <= hours)
+}
+
 // Returns the fewest whole hours within which every part of each arc has a part of the other.
 pub fn Arc.hours_from(self, other: Arc) -> Int {
   claim 0 <= result <= 6

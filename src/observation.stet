@@ -15,10 +15,14 @@ pub fn Observation.is_running(self) -> Bool { @end is not none }
 
 // Returns the end of a running defect, or else the only mark.
 pub fn Observation.last(self) -> read Mark {
+  claim result == (@end else @start)
+
   if @end is some(end) { end } else { @start }
 }
 
 pub fn Observation.extent(self) -> Stretch {
+  claim result.start == @start.distance and result.end == (@end?.distance else @start.distance)
+
   Stretch { start: @start.distance, end: @last().distance }
 }
 

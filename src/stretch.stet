@@ -26,7 +26,11 @@ pub spec fn are_separate(stretches: [Stretch]) -> Bool {
   }
 }
 
-pub fn Stretch.contains(self, part: Stretch) -> Bool { @start <= part.start and part.end <= @end }
+pub fn Stretch.contains(self, part: Stretch) -> Bool {
+  claim result == (@start <= part.start <= @end and @start <= part.end <= @end)
+
+  @start <= part.start and part.end <= @end
+}
 
 // Returns the stretch that contains `part`. They have to be separate, for a binary search.
 pub fn enclosing(stretches: [Stretch], part: Stretch) -> Stretch? {

@@ -13,6 +13,9 @@ pub table Unit | symbol: Str {
 pub data Pipe { name: Text, start_manhole: Text, end_manhole: Text, length: Distance, unit: Unit }
 
 pub fn Pipe.reversed(self) -> Pipe {
+  claim result.start_manhole == @end_manhole and result.end_manhole == @start_manhole
+  claim result.name == @name and result.length == @length and result.unit == @unit
+
   Pipe { ..self, start_manhole: @end_manhole, end_manhole: @start_manhole }
 }
 
