@@ -20,3 +20,21 @@
 4. **Nothing lost.** Every observation of either crew is in the combined log exactly once, and none
    is made up.
 5. **Same pipe.** Two logs are combined only if they're of one pipe, from its opposite ends.
+
+## Other rules
+- A combined log is measured from the first log's manhole.
+- An observation merges with at most one other, from the other log. The closest pairs go first, by
+  distance, then by clock position, then in the order of the logs.
+- A point never merges with a running defect, nor one with a clock position with one that has none.
+- Running defects merge only if both ends agree. Two crews' parts of one long crack stay two defects.
+- Nothing merges across an unseen stretch, so the two faces of a blockage are both listed.
+- Two clock ranges are within n hours if every part of each is within n hours of the other.
+- A merged observation has the first log's distance and clock position, and both remarks. A merged
+  running defect takes the outer distance at each end.
+- A clock position that's given at only one of a running defect's markers holds for both.
+- Names of pipes and manholes have to match exactly. Codes and keywords may be in either case, and
+  codes are written in capitals.
+- Lines within a run may be out of order, since a camera can back up. Runs may overlap.
+- A run with no STOP is refused, so a file that was cut short can't show its lost part as sound.
+- A log is refused if an UNSEEN line overlaps a run, or if a line with no code has a remark.
+- Writing a log sorts its lines, joins runs that meet, renumbers its markers and drops `#` comments.

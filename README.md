@@ -1,4 +1,97 @@
 # sewerlog
 
 A library for C++ that reads sewer inspection logs, and rewrites two surveys made from opposite
-ends of a pipe as one log.
+ends of a pipe as one log, with any stretch that neither camera reached marked as unseen.
+
+## Build and try it
+
+    stet release sewerlog.stet --lib c -o out
+    c++ -std=c++20 -O2 -Iout hosts/cpp/sewer.cpp out/libsewerlog.a -pthread -o out/sewer
+
+    out/sewer combine examples/from-104.log examples/from-105.log 300 1
+    out/sewer reverse examples/from-105.log
+    out/sewer sections examples/combined.log
+
+`300 1` is a tolerance of 0.3 m and one clock hour. That command prints:
+
+    pipe P-1042
+    from MH-104
+    to MH-105
+    length 61.5 m
+
+    0.0     START
+    4.2     RF 03 ; fine roots at a joint
+    12.4    CL S1 12
+    18.0    CL F1 12
+    23.5    OB 04-08 ; camera can't pass
+    23.5    STOP
+    23.5    UNSEEN 30.1
+    30.1    START
+    30.1    OB 04-08
+    30.1    DS S2 05-07
+    39.5    DS F2 05-07
+    52.5    FC 08-11
+    61.5    STOP
+
+## Call it from C++
+
+Include [hosts/cpp/sewerlog.hpp](hosts/cpp/sewerlog.hpp), and link as above, with gcc or clang.
+
+```cpp
+#include "sewerlog.hpp"
+
+std::string combined_log(std::string_view first_log, std::string_view second_log) {
+  auto first = sewerlog::Survey::parse(first_log); // Throws BadLog, which has the line.
+  auto second = sewerlog::Survey::parse(second_log);
+  auto combined = sewerlog::combine(first, second, {.distance = 300, .hours = 1}); // Throws Refusal.
+  return combined.survey.write();
+}
+```
+
+Distances, the tolerance's too, are whole thousandths of the logs' unit. A survey also has
+`reversed()`, `pipe()`, `observations()`, `unseen()`, and `sections()`, which gives a map its sound,
+defective and unseen parts. `combined.sources` says which observation of which log each one came
+from, so that you can find its video.
+
+## The log format
+
+A log is UTF-8. It begins with the four headers above, in any order, and its length is in `m` or
+`ft`. Each line after them starts with a distance from the `from` manhole, of up to three decimals.
+
+| After the distance | Meaning |
+|-|-|
+| `START`, `STOP` | The camera saw the pipe between the two. A log may have several such runs. |
+| `CODE [MARKER] [CLOCK] [; remark]` | An observation, inside a run. A code is a letter, and then letters or digits. |
+| `UNSEEN DISTANCE` | No camera saw from here to there. Crews needn't write it: whatever is outside a run is unseen. |
+
+The marker `S1` opens running defect 1, and `F1` with the same code closes it. A clock position is an
+hour, such as `03`, or a clockwise range, such as `10-02`, as seen facing the `to` manhole. `12-12`
+is the whole way around. Blank lines and lines that start with `#` are skipped.
+
+## What's proved
+
+For every survey, once it has been parsed:
+
+- Reversing it twice restores all of it exactly. Reversing it once measures each distance from the
+  other end, and mirrors each clock position.
+- Two observations merge only when their codes agree, their distances and clock positions are within
+  the tolerance at both ends, and no unseen stretch lies between them.
+- No part of the pipe that neither camera reached is in a sound section. `unseen()`, the unseen
+  sections and the UNSEEN entries that are chosen for writing each cover exactly those parts.
+- Each observation of either survey is in the combined one exactly once, alone or merged, and none
+  is made up.
+- Two surveys are refused exactly when they aren't of one pipe, with one length and unit, from its
+  opposite ends, or the tolerance is negative.
+
+## What's only tested
+
+- Reading text into a survey, and writing one as text.
+- That observations which can merge do, closest first, and that their remarks are kept.
+- That sections are in order, and that a defect at a single point interrupts a sound one.
+- The C++ wrapper and caller, by test/hosts.sh.
+
+Four lookups that only a bug could fail are checked at run time. The wrapper throws
+`std::runtime_error` for those, and if the library runs out of memory.
+
+Combining two logs of 200,000 observations took 0.6 s. The time grows with the square of how many
+of one code lie within one tolerance: 20,000 at the same spot in each log took 10 s.
