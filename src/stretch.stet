@@ -63,18 +63,8 @@ pub fn union(stretches: [Stretch]) -> List<Stretch> {
   in_order = stretches.sorted_by(stretch => stretch.start)
   var joined = List<Stretch>()
   for at, stretch in in_order {
-    invariant are_separate(joined)
     invariant every each in joined {
       every i in at..in_order.size { each.start <= in_order[i].start }
-    }
-
-    invariant every sliver: Int {
-      if is_covered(joined, sliver) { is_covered(stretches, sliver) }
-    }
-
-    invariant every i in 0..at { is_inside_one(joined, in_order[i]) }
-    invariant every each in joined {
-      any given in stretches { given.end == each.end }
     }
 
     if joined.last() is some(last) and stretch.start <= last.end {

@@ -65,11 +65,13 @@ export fn Survey.reversed(self) -> Survey {
     result.has_seen(sliver) == @has_seen(@pipe.length.units - 1 - sliver)
   }
 
-  Survey {
-    pipe: @pipe.reversed(),
-    seen: @seen.reversed().map(each => each.reversed(@pipe.length)),
-    observations: @observations.map(each => each.reversed(@pipe.length)),
-  }
+  seen = @seen.reversed().map(each => each.reversed(@pipe.length))
+  observations = @observations.map(each => each.reversed(@pipe.length))
+
+  // Each observation is still in a seen stretch, which is the reversal of the one that it was in.
+  prove every i, each in @seen { seen[seen.size - 1 - i] == each.reversed(@pipe.length) }
+  prove every each in @observations { is_inside_one(seen, each.extent().reversed(@pipe.length)) }
+  Survey { pipe: @pipe.reversed(), seen, observations }
 }
 
 pub proof fn reversing_twice_restores(survey: Survey) {
