@@ -34,6 +34,7 @@
 - A clock position that's given at only one of a running defect's markers holds for both.
 - Names of pipes and manholes have to match exactly. Codes and keywords may be in either case, and
   codes are written in capitals.
+- A distance may be written `.5`, `5.` or `007`, and may have zeros after its third decimal.
 - Lines within a run may be out of order, since a camera can back up. Runs may overlap.
 - A run with no STOP is refused, so a file that was cut short can't show its lost part as sound.
 - A log is refused if an UNSEEN line overlaps a run, or if a line with no code has a remark.

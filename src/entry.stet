@@ -34,7 +34,12 @@ pub fn Entry.read(line: Str) -> Entry fails Problem {
   entry
 }
 
-pub fn read_distance(word: Str) -> Distance? { Distance.of(try Measure.read(word)) }
+// Takes only digits and a point. "+1" may mean one more than the line above, and "1E1" may be a
+// distance that ran into its code, so reading either as a number could misplace a defect.
+pub fn read_distance(word: Str) -> Distance? {
+  if not word.bytes.all(byte => byte.is_digit() or byte == '.') { return none }
+  Distance.of(try Measure.read(word))
+}
 
 fn read_stretch(start: Distance, word: Str) -> Stretch fails Problem {
   end = read_distance(word) else fail :bad_distance

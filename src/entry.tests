@@ -11,6 +11,23 @@ test tidied {
   "9223372036854775.807 STOP"     => "9223372036854775.807 STOP"
 }
 
+test read_distance {
+  "007"    => some(7)
+  ".5"     => some(0.5)
+  "5."     => some(5)
+  "1.2340" => some(1.234)
+}
+
+test "a distance has no sign and no exponent, wherever it stands" {
+  word = each("+1", "-0", "-0.0", "1e1", "1E1", "1e-1", "1e0", ".", "1.2.3", "1_000")
+  expect Entry.read("{word} CL") fails :bad_distance
+  expect Entry.read("0 UNSEEN {word}") fails :bad_distance
+}
+
+test "every distance reads back as it was written" (distance: Distance) {
+  expect read_distance(distance_text(distance)) == distance
+}
+
 fn problem_in(line: Str) -> Problem? {
   _ = Entry.read(line) catch problem { return problem }
   none

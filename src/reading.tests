@@ -76,6 +76,8 @@ test refusal {
   "pipe P\nfrom A\nto A\nlength 9 m"    => "3 same_manhole"
   "pipe P\nfrom A\nto B\nlength 9"      => "4 bad_length"
   "pipe P\nfrom A\nto B\nlength 0 m"    => "4 bad_length"
+  "pipe P\nfrom A\nto B\nlength +9 m"   => "4 bad_length"
+  "pipe P\nfrom A\nto B\nlength 1e1 m"  => "4 bad_length"
   "pipe P\nfrom A\nto B\nlength 9 yd"   => "4 bad_length"
 }
 
