@@ -1,7 +1,7 @@
 import ./combining { combine }
 import ./entry { distance_text }
 import ./reading { parse }
-import ./samples { Trip, distance_at, entries_of, from_a, from_b }
+import ./samples { Trip, distance_at, entries_of, from_a, from_b, was_passed }
 import ./tolerance { Tolerance }
 import ./writing { write }
 
@@ -32,15 +32,6 @@ test "the sections join up, and no defect is inside a sound one" (trips: List<Tr
   for defect in surveyed.observations {
     expect all.any(each => each.condition == :defective and each.stretch.contains(defect.extent()))
   }
-}
-
-// Whether a camera went from one place to the next, judged without the library.
-fn was_passed(trips: [Trip], place: Int) -> Bool {
-  trips.any(trip => {
-    var visited: List<Int> = [trip.start, trip.end]
-    for seen in trip.sightings { visited.extend([seen.place, seen.end?.0 else seen.place]) }
-    visited.any(each => each <= place) and visited.any(each => each > place)
-  })
 }
 
 test "what neither camera passed is unseen in the combined log" (a: List<Trip>, b: List<Trip>) {

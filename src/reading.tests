@@ -1,5 +1,5 @@
 import ./arc { Arc }
-import ./samples { from_a, log_between }
+import ./samples { Trip, entries_of, from_a, log_between, observed_on }
 
 const elm_street = """
   # Elm Street, second crew
@@ -44,6 +44,21 @@ test "a log with every kind of line is read" {
       end: Mark { distance: 20, clock: floor, remark: "thinning" },
     },
   ]
+}
+
+test "a log is read as just what its crew observed" (trips: List<Trip>) {
+  expect from_a(entries_of(trips)).observations == observed_on(trips)
+}
+
+test "every clock position is kept, at a point and at either marker" {
+  (start, sweep) = (each(1..=12), each(0..=12))
+  end = (start + sweep - 1) % 12 + 1
+  word: Text = if sweep == 0 { "{start}" } else { "{start}-{end}" }
+  read = from_a("0 START | 1 A {word} | 2 B S1 {word} | 3 C S2 | 4 B F1 | 5 C F2 {word} | 9 STOP")
+  expect read.observations.map(each => each.code) == ["A", "B", "C"]
+  for each in read.observations {
+    expect each.start.clock == Arc { start, sweep } and each.last().clock == Arc { start, sweep }
+  }
 }
 
 test "a log that was saved on Windows reads the same" {

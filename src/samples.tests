@@ -1,6 +1,7 @@
 // Logs for the other tests.
 
 import ./arc { Arc }
+import ./observation { Mark, Observation }
 import ./reading { parse }
 import ./stretch { Distance, Measure }
 import ./survey { Survey }
@@ -17,38 +18,83 @@ pub fn from_b(entries: Str) -> Survey { parse(log_between("B", "A", entries)) }
 // Generated surveys have few codes and places, so that their observations often meet.
 pub type Place = Int where 0 <= it <= 8
 pub type Code = crack | roots
-pub data Sighting { code: Code, place: Place, clock: Arc?, end: (Place, Arc?)?, has_remark: Bool }
+pub type Remark = blank | usual | other
+pub data Reading { place: Place, clock: Arc?, remark: Remark }
+
+// A running defect that's closed late is still open while the rest of its run is logged.
+pub data Sighting { code: Code, start: Reading, end: Reading?, is_closed_late: Bool }
 pub data Trip { start: Place, end: Place, sightings: List<Sighting> }
 
 pub fn distance_at(place: Place) -> Distance { Measure.units(2500 * place) }
 
-// Returns the entries of a log. Each run goes at least as far as what it saw.
+table remark_text(remark: Remark) -> Str {
+  :blank => ""
+  :usual => "At a joint; #é"
+  :other => "wet"
+}
+
+// Returns a sighting's readings, with the one that's nearer to the manhole first.
+fn Sighting.in_order(self) -> (Reading, Reading?) {
+  if @end is some(end) and end.place < @start.place { (end, @start) } else { (@start, @end) }
+}
+
+// Returns the first and last places of a run, which goes at least as far as what it saw.
+pub fn Trip.span(self) -> (Place, Place) {
+  var low = min(@start, @end), high = max(@start, @end)
+  for seen in @sightings {
+    (near, far) = seen.in_order()
+    (low, high) = (min(low, near.place), max(high, (far else near).place))
+  }
+
+  (low, high)
+}
+
+// Returns the entries of a log.
 pub fn entries_of(trips: [Trip]) -> Text {
   var lines = List<Text>()
   for trip in trips {
-    var low = min(trip.start, trip.end), high = max(trip.start, trip.end), body = List<Text>()
-    for i, seen in trip.sightings {
-      other = seen.end?.0 else seen.place
-      (near, far) = (min(seen.place, other), max(seen.place, other))
-      (low, high) = (min(low, near), max(high, far))
-      marker = if seen.end is none { "" } else { "S7" }
-      remark: Text = if seen.has_remark { "note {i}; #é" } else { "" }
-      body.push("{distance_at(near)} {seen.code.name} {marker} {clock_word(seen.clock)} ; {remark}")
-      if seen.end is some((_, clock)) {
-        body.push("{distance_at(far)} {seen.code.name} F7 {clock_word(clock)}")
-      }
+    (low, high) = trip.span()
+    lines.push("{distance_at(low)} START")
+    var late = List<Text>()
+    for seen in trip.sightings {
+      (near, far) = seen.in_order()
+      number = late.size
+      lines.push(line_for(seen.code, if far is none { "" } else { "S{number}" }, near))
+      closing = line_for(seen.code, "F{number}", far else continue)
+      if seen.is_closed_late { late.push(closing) } else { lines.push(closing) }
     }
 
-    lines.push("{distance_at(low)} START")
-    lines.append(body)
+    lines.append(late)
     lines.push("{distance_at(high)} STOP")
   }
 
   lines.join(" | ")
 }
 
-fn clock_word(clock: Arc?) -> Text {
-  if clock is some(arc) { "{arc}" } else { "" }
+fn line_for(code: Code, marker: Str, reading: Reading) -> Text {
+  clock: Text = if reading.clock is some(arc) { "{arc}" } else { "" }
+  "{distance_at(reading.place)} {code.name} {marker} {clock} ; {remark_text(reading.remark)}"
+}
+
+// Returns what the log of some trips says, worked out without the library's reader.
+pub fn observed_on(trips: [Trip]) -> List<Observation> {
+  trips.flat_map(trip => trip.sightings).map(seen => {
+    (near, far) = seen.in_order()
+    Observation {
+      code: seen.code.name.upper_ascii(),
+      start: mark_for(near, near.clock else far?.clock),
+      end: far.map(end => mark_for(end, end.clock else near.clock)),
+    }
+  })
+}
+
+fn mark_for(reading: Reading, clock: Arc?) -> Mark {
+  Mark { distance: distance_at(reading.place), clock, remark: remark_text(reading.remark) }
+}
+
+// Whether a camera went from one place to the next, judged without the library.
+pub fn was_passed(trips: [Trip], place: Int) -> Bool {
+  trips.any(trip => trip.span().0 <= place < trip.span().1)
 }
 
 // Returns the entries that are written for a survey, in the form that `from_a` takes.
