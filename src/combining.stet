@@ -140,4 +140,14 @@ spec fn stands_for(made: Observation, a: Observation, b: Observation) -> Bool {
     and made.is_running() == a.is_running()
     and made.start.clock == a.start.clock
     and made.last().clock == a.last().clock
+    and keeps_both(made.start.remark, a.start.remark, b.start.remark)
+    and keeps_both(made.last().remark, a.last().remark, b.last().remark)
+}
+
+// Whether a remark says all that two crews said, and nothing else. What both said is said once.
+spec fn keeps_both(made: [u8], a: [u8], b: [u8]) -> Bool {
+  has_two = a.size > 0 and b.size > 0 and a != b
+  made.starts_with(a)
+    and made.ends_with(b)
+    and if has_two { made == a + " / " + b } else { made.size == max(a.size, b.size) }
 }

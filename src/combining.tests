@@ -22,6 +22,29 @@ test "a defect that both saw is listed once, with both remarks" {
     == "0.0 START | 9.0 RF 03 ; fine / at a joint | 20.0 STOP"
 }
 
+// Returns the remarks of a point and of a running defect's two ends, which both crews saw.
+fn merged_remarks(a: Str, b: Str) -> List<Text> {
+  first = from_a("0 START | 9 RF ; {a} | 9 CL S1 ; {a} | 11 CL F1 ; {a} | 20 STOP")
+  second = from_b("0 START | 11 RF ; {b} | 9 CL S1 ; {b} | 11 CL F1 ; {b} | 20 STOP")
+  [roots, crack] = combine(first, second, usual).survey.observations else return []
+  [roots.start.remark, crack.start.remark, crack.last().remark]
+}
+
+test merged_remarks {
+  "", ""           => ["", "", ""]
+  "wet", ""        => ["wet", "wet", "wet"]
+  "", "wet"        => ["wet", "wet", "wet"]
+  "wet", "wet"     => ["wet", "wet", "wet"]
+  "not wet", "wet" => ["not wet / wet", "not wet / wet", "not wet / wet"]
+}
+
+test "each remark on a running defect stays at the end that it was made at" {
+  expect both(
+    "0 START | 9 CL S1 ; thin | 11 CL F1 ; open | 20 STOP",
+    "0 START | 9 CL S1 ; wide | 11 CL F1 ; faint | 20 STOP",
+  ) == "0.0 START | 9.0 CL S1 ; thin / faint | 11.0 CL F1 ; open / wide | 20.0 STOP"
+}
+
 test "defects that each camera had on its right are on opposite walls" {
   expect both("0 START | 9 RF 03 | 12 STOP", "0 START | 11 RF 03 | 12 STOP")
     == "0.0 START | 9.0 RF 03 | 9.0 RF 09 | 20.0 STOP"
