@@ -1,6 +1,6 @@
 // Rewrites surveys that were made from opposite ends of a pipe as one.
 
-import ./matching { Source, pair_up }
+import ./matching { Source, are_closest_first, pair_up }
 import ./observation { Mark, Observation }
 import ./stretch { Distance, is_inside_one }
 import ./survey { Pipe, Survey }
@@ -42,6 +42,10 @@ export fn combine(first: Survey, second: Survey, limit: Tolerance) -> Combined f
   // **Merging.**
   claim if succeeds {
     every source in result.sources { source.is_allowed(ours, theirs, result.survey.seen, limit) }
+  }
+
+  claim if succeeds {
+    are_closest_first(result.sources, ours, theirs, result.survey.seen, limit)
   }
 
   // **Nothing lost.**

@@ -1,8 +1,8 @@
 // Chooses which observations of two surveys to merge.
 
 import ./observation { Observation }
-import ./stretch { Stretch }
-import ./tolerance { Difference, Tolerance }
+import ./stretch { Stretch, are_separate }
+import ./tolerance { Difference, Tolerance, separation }
 
 // Where an observation of a combined survey came from: its index in one survey, or in both if it
 // was merged.
@@ -11,6 +11,17 @@ pub data Source { first: Size?, second: Size? } where first is not none or secon
 // Whether the cameras saw both observations and all the pipe between them.
 pub spec fn are_connected(seen: [Stretch], a: Observation, b: Observation) -> Bool {
   any run in seen { run.contains(a.extent()) and run.contains(b.extent()) }
+}
+
+pub spec fn can_merge(a: Observation, b: Observation, seen: [Stretch], limit: Tolerance) -> Bool {
+  limit.allows(a, b) and are_connected(seen, a, b)
+}
+
+// Whether `target` would take the observation at `chosen` at least as soon as the one at `other`.
+pub spec fn prefers(target: Observation, all: [Observation], chosen: Int, other: Int) -> Bool {
+  0 <= chosen < all.size
+    and 0 <= other < all.size
+    and (separation(target, all[chosen]), chosen) <= (separation(target, all[other]), other)
 }
 
 // Whether a source names observations that exist, and that may merge if there are two.
@@ -24,7 +35,37 @@ pub spec fn Source.is_allowed(
   if @first is some(i) and i >= first.size { return false }
   if @second is some(j) and j >= second.size { return false }
   (some(i), some(j)) = (@first, @second) else return true
-  limit.allows(first[i], second[j]) and are_connected(seen, first[i], second[j])
+  can_merge(first[i], second[j], seen, limit)
+}
+
+// Whether a source merges first[i] with second[j], or one of them with a partner that it prefers.
+pub spec fn Source.settles(
+  self,
+  i: Int,
+  j: Int,
+  first: [Observation],
+  second: [Observation],
+) -> Bool {
+  (some(a), some(b)) = (@first, @second) else return false
+  (a == i and i < first.size and prefers(first[i], second, b, j))
+    or (b == j and j < second.size and prefers(second[j], first, a, i))
+}
+
+// Whether each pair that could merge did, unless one of the two went to a closer partner.
+pub spec fn are_closest_first(
+  sources: [Source],
+  first: [Observation],
+  second: [Observation],
+  seen: [Stretch],
+  limit: Tolerance,
+) -> Bool {
+  every i in 0..first.size {
+    every j in 0..second.size {
+      if can_merge(first[i], second[j], seen, limit) {
+        any source in sources { source.settles(i, j, first, second) }
+      }
+    }
+  }
 }
 
 // Pairs observations that are measured from the same end, closest first. Each has at most one
@@ -35,10 +76,11 @@ pub fn pair_up(
   seen: [Stretch],
   limit: Tolerance,
 ) -> List<Source> {
-  proved require limit.distance >= 0
+  proved require limit.distance >= 0, limit.hours >= 0, are_separate(seen)
   claim every source in result { source.is_allowed(first, second, seen, limit) }
   claim every i in 0..first.size { result.count(source => source.first == i) == 1 }
   claim every j in 0..second.size { result.count(source => source.second == j) == 1 }
+  claim are_closest_first(result, first, second, seen, limit)
 
   var firsts = Pool.new(first), seconds = Pool.new(second), sources = List<Source>()
 
@@ -60,12 +102,30 @@ pub fn pair_up(
       sources.count(source => source.second == k) == seconds.times_used(k)
     }
 
+    invariant every a in 0..first.size {
+      every b in 0..second.size {
+        if (firsts.is_used[a] or seconds.is_used[b])
+            and can_merge(first[a], second[b], seen, limit) {
+          any source in sources { source.settles(a, b, first, second) }
+        }
+      }
+    }
+
     if firsts.is_used[i] { continue }
     partner = seconds.closest_to(first[i], seen, limit)
     if partner is some(j) {
+      prove every a in 0..first.size {
+        can_merge(first[a], second[j], seen, limit) == can_merge(second[j], first[a], seen, limit)
+      }
+
+      prove firsts.offers(i, second[j], seen, limit)
       if firsts.closest_to(second[j], seen, limit) is some(rival) and rival != i {
         waiting.extend([i, rival])
         continue
+      }
+
+      prove every a in 0..first.size {
+        if firsts.offers(a, second[j], seen, limit) { prefers(second[j], first, i, a) }
       }
 
       seconds.is_used[j] = true
@@ -76,6 +136,7 @@ pub fn pair_up(
   }
 
   for j in 0..second.size {
+    invariant are_closest_first(sources, first, second, seen, limit)
     invariant every source in sources { source.is_allowed(first, second, seen, limit) }
     invariant every k in 0..first.size { sources.count(source => source.first == k) == 1 }
     invariant every k in 0..second.size {
@@ -92,6 +153,16 @@ pub fn pair_up(
 type Pool { observations: [Observation], is_used: List<Bool>, by_code_and_start: List<Size> }
   claim @is_used.size == @observations.size
   claim every index in @by_code_and_start { index < @observations.size }
+  claim every index in 0..@observations.size { @by_code_and_start.has(index) }
+  claim every j in 0..@by_code_and_start.size {
+    every i in 0..j {
+      is_in_order(@observations[@by_code_and_start[i]], @observations[@by_code_and_start[j]])
+    }
+  }
+
+spec fn is_in_order(a: Observation, b: Observation) -> Bool {
+  a.code < b.code or (a.code == b.code and a.start.distance <= b.start.distance)
+}
 
 fn Pool.new(observations: [Observation]) -> Pool {
   var order = List<Size>()
@@ -104,14 +175,26 @@ spec fn Pool.times_used(self, index: Int) -> Int {
   if @is_used.get(index) == true { 1 } else { 0 }
 }
 
+spec fn Pool.offers(
+  self,
+  index: Int,
+  target: Observation,
+  seen: [Stretch],
+  limit: Tolerance,
+) -> Bool {
+  0 <= index < @observations.size
+    and not @is_used[index]
+    and can_merge(target, @observations[index], seen, limit)
+}
+
 // Returns the index of the closest unused observation that may merge with `target`.
 fn Pool.closest_to(self, target: Observation, seen: [Stretch], limit: Tolerance) -> Size? {
-  proved require limit.distance >= 0
-  claim if result is some(index) {
-    index < @observations.size
-      and not @is_used[index]
-      and limit.allows(target, @observations[index])
-      and are_connected(seen, target, @observations[index])
+  proved require limit.distance >= 0, limit.hours >= 0, are_separate(seen)
+  claim if result is some(index) { @offers(index, target, seen, limit) }
+  claim every other in 0..@observations.size {
+    if @offers(other, target, seen, limit) {
+      result is some(index) and prefers(target, @observations, index, other)
+    }
   }
 
   // What lies on the two sides of an unseen stretch was never in view of the same camera, so it's
@@ -127,10 +210,36 @@ fn Pool.closest_to(self, target: Observation, seen: [Stretch], limit: Tolerance)
     }
   })
 
+  prove every k in 0..skipped { not @offers(@by_code_and_start[k], target, seen, limit) }
+  prove every k in skipped..@by_code_and_start.size {
+    not (@observations[@by_code_and_start[k]].code < target.code)
+  }
+
+  prove every each in seen {
+    if each.contains(target.extent()) { each == run }
+  }
+
   var best: (Difference, Size)? = none
-  for index in @by_code_and_start[skipped..] {
+  for at, index in @by_code_and_start[skipped..] {
+    invariant if best is some((difference, chosen)) {
+      @offers(chosen, target, seen, limit)
+        and 0 <= difference.hours <= 6
+        and 7 * difference.distance.units + difference.hours
+          == separation(target, @observations[chosen])
+    }
+
+    invariant every k in 0..skipped + at {
+      if @offers(@by_code_and_start[k], target, seen, limit) {
+        best is some((_, chosen)) and prefers(target, @observations, chosen, @by_code_and_start[k])
+      }
+    }
+
     other = @observations[index]
     if other.code != target.code or other.start.distance - target.start.distance > limit.distance {
+      prove every k in skipped + at..@by_code_and_start.size {
+        not @offers(@by_code_and_start[k], target, seen, limit)
+      }
+
       break
     }
 

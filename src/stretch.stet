@@ -51,6 +51,7 @@ pub fn Stretch.reversed(self, length: Distance) -> Stretch {
 // Sorts the stretches, and joins those that overlap or touch. No gap is too small to keep.
 pub fn union(stretches: [Stretch]) -> List<Stretch> {
   claim are_separate(result)
+  claim if are_separate(stretches) { result == stretches }
   claim every sliver: Int {
     if is_covered(result, sliver) { is_covered(stretches, sliver) }
   }
@@ -61,8 +62,13 @@ pub fn union(stretches: [Stretch]) -> List<Stretch> {
   }
 
   in_order = stretches.sorted_by(stretch => stretch.start)
+  prove if are_separate(stretches) { in_order == stretches } by {
+    permutation_sorted(in_order, stretches, (a, b) => a.start < b.start)
+  }
+
   var joined = List<Stretch>()
   for at, stretch in in_order {
+    invariant if are_separate(stretches) { joined == stretches[..at] }
     invariant every each in joined {
       every i in at..in_order.size { each.start <= in_order[i].start }
     }

@@ -39,6 +39,7 @@ pub fn Survey.new(
   proved require every each in observations { is_inside_one(runs, each.extent()) }
   claim result.pipe == old pipe and result.observations == old observations
   claim every sliver: Int { result.has_seen(sliver) == is_covered(runs, sliver) }
+  claim if are_separate(runs) { result.seen == runs }
 
   Survey { pipe, seen: stretch.union(runs), observations }
 }

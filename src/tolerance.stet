@@ -25,6 +25,29 @@ pub spec fn Tolerance.allows_marks(self, a: Mark, b: Mark) -> Bool {
   clocks_agree and -@distance.units <= a.distance.units - b.distance.units <= @distance.units
 }
 
+// Ranks pairs of observations, with the closest lowest. Clocks are at most 6 hours apart, so they
+// only settle a tie in distance.
+pub spec fn separation(a: Observation, b: Observation) -> Int {
+  opaque
+
+  claim result >= 0
+
+  along = max(units_apart(a.start, b.start), units_apart(a.last(), b.last()))
+  around = max(hours_apart(a.start, b.start), hours_apart(a.last(), b.last()))
+  7 * along + around
+}
+
+spec fn units_apart(a: Mark, b: Mark) -> Int { (a.distance.units - b.distance.units).abs() }
+
+spec fn hours_apart(a: Mark, b: Mark) -> Int {
+  if a.clock is some(x) and b.clock is some(y) { x.hours_from(y) } else { 0 }
+}
+
+// **Merging.** It doesn't matter which crew's observation is compared with the other's.
+pub proof fn comparing_is_symmetric(limit: Tolerance, a: Observation, b: Observation) {
+  claim limit.allows(a, b) == limit.allows(b, a) and separation(a, b) == separation(b, a)
+}
+
 // How far apart two observations are, at whichever end differs more. Distance is compared first.
 pub data Difference { distance: Distance, hours: Int }
 
@@ -33,6 +56,9 @@ pub Difference is Ordered
 // Returns none if the two can't be of the same defect.
 pub fn Tolerance.compare(self, a: Observation, b: Observation) -> Difference? {
   claim (result is not none) == (@hours >= 0 and @allows(a, b))
+  claim if result is some(found) {
+    0 <= found.hours <= 6 and 7 * found.distance.units + found.hours == separation(a, b)
+  }
 
   if a.code != b.code or a.is_running() != b.is_running() { return none }
   near = try difference(a.start, b.start)
