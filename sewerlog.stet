@@ -3,6 +3,9 @@
 // A panic would stop the county's program, so each index and sum has to be proved.
 must only panic explicitly
 
+// So would a loop that never ends.
+must terminate
+
 import ./src/combining
 import ./src/condition
 import ./src/observation { Observation }

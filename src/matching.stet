@@ -2,7 +2,7 @@
 
 import ./observation { Observation }
 import ./stretch { Stretch, are_separate }
-import ./tolerance { Difference, Tolerance, separation }
+import ./tolerance { Difference, Tolerance, comparing_is_symmetric, separation }
 
 // Where an observation of a combined survey came from: its index in one survey, or in both if it
 // was merged.
@@ -81,6 +81,7 @@ pub fn pair_up(
   claim every i in 0..first.size { result.count(source => source.first == i) == 1 }
   claim every j in 0..second.size { result.count(source => source.second == j) == 1 }
   claim are_closest_first(result, first, second, seen, limit)
+  claim terminates
 
   var firsts = Pool.new(first), seconds = Pool.new(second), sources = List<Source>()
 
@@ -88,7 +89,26 @@ pub fn pair_up(
   // the rival is settled. That's the same as sorting all possible pairs, without storing them.
   var waiting = List<Size>()
   for i in reverse 0..first.size { waiting.push(i) }
+
+  spec var chase: Chase? = none
+  spec var unsettled = first.size
   while waiting.pop() is some(i) {
+    // Each pass settles an observation, drops one that was settled, or moves on to a closer pair.
+    decreases (
+      unsettled,
+      if chase is none { waiting.size + 1 } else { 0 },
+      chase?.separation else 0,
+      chase?.rival else 0,
+    )
+    invariant unsettled == firsts.is_used.count(is_used => not is_used)
+    invariant if chase is some(latest) {
+      waiting.last() == latest.rival
+        and 0 <= latest.rival < first.size
+        and not firsts.is_used[latest.rival]
+        and seconds.offers(latest.wanted, first[latest.rival], seen, limit)
+        and latest.separation == separation(first[latest.rival], second[latest.wanted])
+    }
+
     invariant firsts.is_used.size == first.size and seconds.is_used.size == second.size
     invariant firsts.observations == first and seconds.observations == second
     invariant every k in waiting { k < first.size }
@@ -121,6 +141,15 @@ pub fn pair_up(
       prove firsts.offers(i, second[j], seen, limit)
       if firsts.closest_to(second[j], seen, limit) is some(rival) and rival != i {
         waiting.extend([i, rival])
+        proof comparing_is_symmetric(limit, first[i], second[j])
+        proof comparing_is_symmetric(limit, first[rival], second[j])
+        spec apart = separation(first[rival], second[j])
+        prove (apart, rival) < (separation(first[i], second[j]), i)
+        prove if chase is some(latest) {
+          latest.rival == i and separation(first[i], second[j]) <= latest.separation
+        }
+
+        spec chase = Chase { rival, wanted: j, separation: apart }
         continue
       }
 
@@ -131,6 +160,8 @@ pub fn pair_up(
       seconds.is_used[j] = true
     }
 
+    spec chase = none
+    spec unsettled -= 1
     firsts.is_used[i] = true
     sources.push(Source { first: i, second: partner })
   }
@@ -148,6 +179,9 @@ pub fn pair_up(
 
   sources
 }
+
+// The latest step along a chain of rivals: first[rival] is the closest to second[wanted].
+spec data Chase { rival: Int, wanted: Int, separation: Int }
 
 // One survey's observations, while they're being paired.
 type Pool { observations: [Observation], is_used: List<Bool>, by_code_and_start: List<Size> }

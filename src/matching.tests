@@ -24,6 +24,17 @@ test "ties go in the order of the logs, and nothing has two partners" {
   expect pairs("5 CL | 5 CL | 5 CL", "5 CL | 5 CL") == [(0, 0), (1, 1)]
 }
 
+test "a long chain of ever closer rivals is settled from its far end" {
+  var a = List<Text>(), b = List<Text>(), at = 0
+  for step in 0..50 {
+    a.push("{stretch.Measure.units(at)} CL")
+    b.push("{stretch.Measure.units(at + 200 - 2 * step)} CL")
+    at += 399 - 4 * step
+  }
+
+  expect pairs(a.join(" | "), b.join(" | ")) == List.filled_by(50, i => (Int(i), Int(i)))
+}
+
 // The slow, plain way: list each pair that could merge, and take them closest first.
 fn pairs_by_sorting(
   first: [Observation],
