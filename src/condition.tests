@@ -12,11 +12,13 @@ fn outline(entries: Str) -> Text {
 }
 
 test outline {
-  ""                         => "unseen to 20.0"
-  "0 START | 20 STOP"        => "sound to 20.0"
-  "1 START | 8 STOP"         => "unseen to 1.0, sound to 8.0, unseen to 20.0"
-  "0 START | 5 RF | 20 STOP" => "sound to 5.0, defective to 5.0, sound to 20.0"
-  "0 START | 0 OB | 0 STOP"  => "defective to 0.0, unseen to 20.0"
+  ""                          => "unseen to 20.0"
+  "0 START | 20 STOP"         => "sound to 20.0"
+  "1 START | 8 STOP"          => "unseen to 1.0, sound to 8.0, unseen to 20.0"
+  "0 START | 5 RF | 20 STOP"  => "sound to 5.0, defective to 5.0, sound to 20.0"
+  "5 START | 5 OB | 5 STOP"   => "unseen to 5.0, defective to 5.0, unseen to 20.0"
+  "0 START | 20 RF | 20 STOP" => "sound to 20.0, defective to 20.0"
+  "0 START | 0 OB | 0 STOP"   => "defective to 0.0, unseen to 20.0"
 }
 
 test "defects that overlap share a section" {
@@ -31,6 +33,10 @@ test "the sections join up, and no defect is inside a sound one" (trips: List<Tr
   for i in 1..all.size { expect all[i - 1].stretch.end == all[i].stretch.start }
   for defect in surveyed.observations {
     expect all.any(each => each.condition == :defective and each.stretch.contains(defect.extent()))
+    for each in all.filter(each => each.condition == :sound) {
+      expect each.stretch.end <= defect.start.distance
+        or defect.last().distance <= each.stretch.start
+    }
   }
 }
 

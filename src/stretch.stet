@@ -26,6 +26,22 @@ pub spec fn are_separate(stretches: [Stretch]) -> Bool {
   }
 }
 
+// Whether the two at most touch. Unlike a sliver, this notices a single point inside the other.
+pub spec fn Stretch.is_clear_of(self, other: Stretch) -> Bool {
+  @end <= other.start or other.end <= @start
+}
+
+pub spec fn Stretch.is_clear_of_all(self, others: [Stretch]) -> Bool {
+  every other in others { @is_clear_of(other) }
+}
+
+// Whether each stretch ends by the time that the next one starts.
+pub spec fn are_in_order(stretches: [Stretch]) -> Bool {
+  every j in 0..stretches.size {
+    every i in 0..j { stretches[i].end <= stretches[j].start }
+  }
+}
+
 pub fn Stretch.contains(self, part: Stretch) -> Bool {
   claim result == (@start <= part.start <= @end and @start <= part.end <= @end)
 
@@ -83,10 +99,25 @@ pub fn union(stretches: [Stretch]) -> List<Stretch> {
   joined
 }
 
+// What's clear of some stretches is still clear of them once they're joined.
+pub proof fn joining_keeps_clear(stretches: [Stretch], joined: Stretch, gap: Stretch) {
+  require gap.start < gap.end, gap.is_clear_of_all(stretches)
+  require any stretch in stretches { stretch.end == joined.end }
+  require every sliver: Int {
+    if joined.covers(sliver) { is_covered(stretches, sliver) }
+  }
+
+  claim gap.is_clear_of(joined)
+
+  prove not joined.covers(max(joined.start.units, gap.start.units)) or gap.is_clear_of(joined)
+}
+
 // Returns the parts of a pipe that the stretches leave out, in order.
 pub fn gaps(stretches: [Stretch], length: Distance) -> List<Stretch> {
   proved require are_separate(stretches), every stretch in stretches { stretch.end <= length }
   claim every gap in result { gap.start < gap.end <= length }
+  claim are_in_order(result)
+  claim every gap in result { gap.is_clear_of_all(stretches) }
   claim every sliver in 0..length.units {
     is_covered(result, sliver) == not is_covered(stretches, sliver)
   }
@@ -95,6 +126,8 @@ pub fn gaps(stretches: [Stretch], length: Distance) -> List<Stretch> {
   for at, stretch in stretches {
     invariant reached == if at == 0 { 0 } else { stretches[at - 1].end }
     invariant every gap in found { gap.start < gap.end <= reached }
+    invariant are_in_order(found)
+    invariant every gap in found { gap.is_clear_of_all(stretches) }
     invariant every sliver in 0..reached.units {
       is_covered(found, sliver) == not is_covered(stretches, sliver)
     }

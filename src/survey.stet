@@ -1,7 +1,7 @@
 // What a log says about a pipe: which parts of it were seen, and what was found there.
 
 import ./observation { Observation }
-import ./stretch { Distance, Stretch, are_separate, is_covered, is_inside_one }
+import ./stretch { Distance, Stretch, are_in_order, are_separate, is_covered, is_inside_one }
 
 pub table Unit | symbol: Str {
   metres       | "m"
@@ -51,6 +51,11 @@ export fn Survey.unseen(self) -> List<Stretch> {
   // **Unseen.**
   claim every sliver in 0..@pipe.length.units {
     is_covered(result, sliver) == not @has_seen(sliver)
+  }
+
+  claim are_in_order(result)
+  claim every gap in result {
+    gap.start < gap.end <= @pipe.length and gap.is_clear_of_all(@seen)
   }
 
   stretch.gaps(@seen, @pipe.length)
