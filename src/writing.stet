@@ -3,17 +3,25 @@
 import ./entry { Coded, Entry, distance_text }
 import ./observation { Observation }
 import ./stretch { Distance, Stretch, are_separate }
-import ./survey { Survey }
+import ./survey { Pipe, Survey }
 
 // Returns the survey's log, in the form that `parse` reads. Its lines are in order of distance, and
 // each stretch that no camera reached has an UNSEEN line.
 export fn write(survey: Survey) -> Text {
-  pipe = survey.pipe
-  var log = "pipe {pipe.name}\nfrom {pipe.start_manhole}\nto {pipe.end_manhole}\n"
-  log.add("length {distance_text(pipe.length)} {pipe.unit.symbol}\n\n")
-  for each in entries(survey) { log.add("{each}\n") }
+  // Every entry reaches the text, in its order, and nothing else follows the header.
+  claim result == header(survey.pipe) + entries(survey).flat_map(each => line_for(each).bytes)
+
+  var log = header(survey.pipe)
+  for each in entries(survey) { log.add(line_for(each)) }
   log
 }
+
+fn header(pipe: Pipe) -> Text {
+  "pipe {pipe.name}\nfrom {pipe.start_manhole}\nto {pipe.end_manhole}\n"
+    + "length {distance_text(pipe.length)} {pipe.unit.symbol}\n\n"
+}
+
+fn line_for(each: Entry) -> Text { "{each}\n" }
 
 fn entries(survey: Survey) -> List<Entry> {
   // **Unseen.** The UNSEEN lines cover exactly what no camera reached.
@@ -32,9 +40,16 @@ fn entries(survey: Survey) -> List<Entry> {
     line is not :coded(_) or any run in survey.seen { run.start <= line.distance() <= run.end }
   }
 
+  // **Nothing lost.** Each observation is written once, and no other is.
+  claim every line: Coded {
+    result.count_of(:coded(line)) == times_due(line, in_order(survey.observations))
+  }
+
+  claim opens_before_closing(result)
+
   // The sort is stable, so lines at the same distance stay in this order.
   var all = survey.seen.map(run => Entry.start(run.start))
-  all.append(coded_lines(survey.observations).map(coded => Entry.coded(coded)))
+  all.append(coded_lines(in_order(survey.observations)).map(coded => Entry.coded(coded)))
   all.append(survey.seen.map(run => Entry.stop(run.end)))
   all.append(survey.unseen().map(gap => Entry.unseen(gap)))
   prove has_runs(all, survey.seen)
@@ -50,6 +65,11 @@ fn entries(survey: Survey) -> List<Entry> {
     line is not :coded(_) or any run in survey.seen { run.start <= line.distance() <= run.end }
   }
 
+  prove every line: Coded {
+    all.count_of(:coded(line)) == times_due(line, in_order(survey.observations))
+  }
+
+  prove opens_before_closing(all)
   all.sort_by(each => each.distance())
   prove every run in survey.seen { is_enclosed(all, run) } by {
     sorted_lines_enclose(all, survey.seen, run)
@@ -58,14 +78,39 @@ fn entries(survey: Survey) -> List<Entry> {
   all
 }
 
+fn in_order(observations: [Observation]) -> List<Observation> {
+  claim is_permutation(result, observations)
+
+  observations.sorted_by(each => (each.start.distance, each.last().distance))
+}
+
 // Running defects are numbered afresh, since both crews will have had an S1.
 fn coded_lines(observations: [Observation]) -> List<Coded> {
   claim every line in result {
     any each in observations { line.mark == each.start or line.mark == each.last() }
   }
 
+  claim every line: Coded { result.count_of(line) == times_due(line, observations) }
+  claim every j, later in result {
+    every i, earlier in result {
+      if are_paired(earlier, later) { i < j and earlier.mark.distance <= later.mark.distance }
+    }
+  }
+
   var lines = List<Coded>(), number: u64 = 0
-  for each in observations.sorted_by(each => (each.start.distance, each.last().distance)) {
+  for at, each in observations {
+    invariant number == observations[..at].filter(each => each.is_running()).size
+    invariant every line: Coded { lines.count_of(line) == times_due(line, observations[..at]) }
+    invariant every line in lines {
+      if line.marker is some(:opens(n) | :closes(n)) { n <= number }
+    }
+
+    invariant every j, later in lines {
+      every i, earlier in lines {
+        if are_paired(earlier, later) { i < j and earlier.mark.distance <= later.mark.distance }
+      }
+    }
+
     if each.end is some(end) {
       number += 1
       lines.push(Coded { code: each.code, marker: :opens(number), mark: each.start })
@@ -76,6 +121,39 @@ fn coded_lines(observations: [Observation]) -> List<Coded> {
   }
 
   lines
+}
+
+// How many times a log of some observations has to have a line. A point has a line with no marker,
+// and the nth running defect has one with Sn at its start and one with Fn at its end.
+spec fn times_due(line: Coded, observations: [Observation]) -> Int {
+  running = observations.filter(each => each.is_running())
+  match line.marker {
+    none => observations.count_of(Observation { code: line.code, start: line.mark })
+    some(:opens(n)) => Int(
+      1 <= n <= running.size
+        and running[n - 1].code == line.code
+        and running[n - 1].start == line.mark
+    )
+    some(:closes(n)) => Int(
+      1 <= n <= running.size
+        and running[n - 1].code == line.code
+        and running[n - 1].end == line.mark
+    )
+  }
+}
+
+spec fn are_paired(opening: Coded, closing: Coded) -> Bool {
+  opening.marker is some(:opens(number)) and closing.marker == :closes(number)
+}
+
+spec fn opens_before_closing(lines: [Entry]) -> Bool {
+  every j, later in lines {
+    every i, earlier in lines {
+      if earlier is :coded(opening) and later is :coded(closing) and are_paired(opening, closing) {
+        i < j and opening.mark.distance <= closing.mark.distance
+      }
+    }
+  }
 }
 
 spec fn has_runs(lines: [Entry], runs: [Stretch]) -> Bool {
