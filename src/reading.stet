@@ -1,19 +1,59 @@
 // Reads a whole log, and checks that its lines fit together.
 
 import ./entry { Coded, Entry, read_distance }
+import ./meaning { Logged, are_kept_as, is_in_a_run, logged_in, open_start, with_line }
 import ./observation { Mark, Observation }
 import ./problem { BadLog, Problem }
-import ./stretch { Distance, Stretch, is_inside_one }
+import ./stretch { Distance, Stretch, is_covered, is_inside_one }
 import ./survey { Pipe, Survey, Unit }
 
 // Reads a log, or says which line is wrong. Any bytes are safe to pass.
 export fn parse(log: [u8]) -> Survey fails BadLog {
+  // **Nothing lost** and **Unseen**, from the log's entries on.
+  claim if succeeds {
+    content_lines(log) returns all and says(all[header_size(all)..], result)
+  }
+
   lines = content_lines(log)
-  body_start = lines.find_where(line => not line.is_header()) else lines.size
-  pipe = read_header(lines[..body_start])
+  body_start = header_size(lines)
+  read_body(read_header(lines[..body_start]), lines[body_start..])
+}
+
+// Whether each line is an entry, and the survey is just what those entries say.
+spec fn says(lines: [Line], survey: Survey) -> Bool {
+  entries = entries_on(lines)
+  entries.size == lines.size
+    and are_kept_as(logged_in(entries), survey.observations)
+    and every sliver: Int { survey.has_seen(sliver) == is_in_a_run(entries, sliver) }
+    and every each in entries {
+      if each is :unseen(gap) { gap.is_clear_of_all(survey.seen) }
+    }
+}
+
+spec fn entries_on(lines: [Line]) -> [Entry] {
+  last = lines.last() else return []
+  before = entries_on(lines[..lines.size - 1])
+  if Entry.read(last.text) returns entry { before + [entry] } else { before }
+}
+
+fn read_body(take pipe: Pipe, lines: [Line]) -> Survey fails BadLog {
+  claim if succeeds { says(lines, result) }
 
   var body = Body { length: pipe.length }
-  for line in lines[body_start..] {
+  for at, line in lines {
+    invariant body.length == pipe.length and entries_on(lines[..at]).size == at
+    invariant body.logged() == logged_in(entries_on(lines[..at]))
+    invariant body.current?.start == open_start(entries_on(lines[..at]))
+    invariant every sliver: Int {
+      is_covered(body.runs, sliver) == is_in_a_run(entries_on(lines[..at]), sliver)
+    }
+
+    invariant every each in entries_on(lines[..at]) {
+      if each is :unseen(gap) {
+        any marked in body.marked_unseen { marked.0 == gap }
+      }
+    }
+
     entry = Entry.read(line.text) catch problem { fail BadLog { line: line.number, problem } }
     body.add(entry, line.number)
   }
@@ -38,6 +78,10 @@ fn content_lines(log: [u8]) -> List<Line> fails BadLog {
   }
 
   lines
+}
+
+fn header_size(lines: [Line]) -> Size {
+  lines.find_where(line => not line.is_header()) else lines.size
 }
 
 fn Line.is_header(self) -> Bool { @text.get(0) is some(first) and first.is_letter() }
@@ -85,9 +129,19 @@ type Run {
   line: Int,
   found: List<Found> = [],
   open: Map<u64, Size> = Map(),  // Where each running defect that's still open is in `found`.
+  logged: ProofOnly<List<Logged>> = proof_only([]),  // The lines that `found` was made from.
 }
+  claim @logged.size == @found.size
+  claim every i, each in @logged { each.is_kept_as(@found[i].observation) }
+  claim every i, each in @logged {
+    if each.open_number() is some(number) { @open.get(number) == i }
+  }
+  claim every number, i in @open { i < @logged.size and @logged[i].open_number() == number }
 
 fn Run.add(edit self, coded: Coded, line: Int) fails Problem {
+  claim @start == old @start
+  claim if succeeds { @logged == with_line(old @logged, coded) }
+
   match coded.marker {
     some(:closes(number)) => return @close(number, coded)
     some(:opens(number)) => {
@@ -98,10 +152,15 @@ fn Run.add(edit self, coded: Coded, line: Int) fails Problem {
   }
 
   @found.push(Found { observation: Observation { code: coded.code, start: coded.mark }, line })
+  @logged = proof_only(@logged + [Logged { opening: coded, closing: none }])
 }
 
 fn Run.close(edit self, number: u64, closing: Coded) fails Problem {
-  index = @open.swap_remove(number) else fail :marker_not_open
+  proved require closing.marker == :closes(number)
+  claim @start == old @start
+  claim if succeeds { @logged == with_line(old @logged, closing) }
+
+  index = @open.get(number) else fail :marker_not_open
   edit opening = @found.get(index) else panic("an open marker's observation is in its run")
   if opening.observation.code != closing.code { fail :marker_not_open }
   start = opening.observation.start
@@ -114,12 +173,21 @@ fn Run.close(edit self, number: u64, closing: Coded) fails Problem {
     start: Mark { ..start, clock: start.clock else end.clock },
     end: Mark { ..end, clock: end.clock else start.clock },
   }
+
+  _ = @open.swap_remove(number)
+  prove every i, each in @logged { each.is_closed_by(closing) == (i == index) }
+  @logged = proof_only(@logged.with_item_at(index, Logged { ..@logged[index], closing }))
 }
 
 // Returns what the run saw, if it can stop at `end`.
 fn Run.seen_until(self, end: Distance, line: Int) -> Stretch fails BadLog {
+  claim if succeeds { result.start == @start and result.end == end }
   claim if succeeds {
-    result.end == end and every each in @found { result.contains(each.observation.extent()) }
+    every each in @found { result.contains(each.observation.extent()) }
+  }
+
+  claim if succeeds {
+    every each in @logged { each.open_number() is none }
   }
 
   if @open.values().min() is some(index) {
@@ -142,12 +210,41 @@ type Body {
   runs: List<Stretch> = [],
   observations: List<Observation> = [],
   current: Run? = none,
-  marked_unseen: List<(Stretch, Int)> = [],  // Each has its line.
+  marked_unseen: List<(Stretch, Int)> = [],            // Each has its line.
+  finished: ProofOnly<List<Logged>> = proof_only([]),  // The lines of `observations`.
 }
+  claim are_kept_as(@finished, @observations)
   claim every run in @runs { run.end <= @length }
   claim every each in @observations { is_inside_one(@runs, each.extent()) }
 
+spec fn Body.logged(self) -> [Logged] {
+  if @current is some(run) { @finished + run.logged } else { @finished }
+}
+
 fn Body.add(edit self, entry: Entry, line: Int) fails BadLog {
+  spec before = (old self).logged()
+  spec started = old @current?.start
+  claim @length == old @length
+  claim if succeeds {
+    @marked_unseen
+      == if entry is :unseen(gap) { old @marked_unseen + [(gap, line)] } else { old @marked_unseen }
+  }
+
+  claim if succeeds {
+    @logged() == if entry is :coded(coded) { with_line(before, coded) } else { before }
+  }
+
+  claim if succeeds {
+    match entry {
+      :start(start) => @current?.start == start and @runs == old @runs
+      :stop(end) => @current is none
+        and started is some(start)
+        and start <= end
+        and @runs == old @runs + [Stretch { start, end }]
+      :coded(_) | :unseen(_) => @current?.start == started and @runs == old @runs
+    }
+  }
+
   if entry.distance() > @length { fail BadLog { line, problem: :beyond_pipe } }
 
   match entry {
@@ -163,6 +260,7 @@ fn Body.add(edit self, entry: Entry, line: Int) fails BadLog {
       run = @current.take() else fail BadLog { line, problem: :outside_run }
       @runs.push(run.seen_until(end, line))
       @observations.append(run.found.map(each => each.observation))
+      @finished = proof_only(@finished + run.logged)
     }
     :unseen(gap) => @marked_unseen.push((gap, line))
   }
@@ -171,6 +269,10 @@ fn Body.add(edit self, entry: Entry, line: Int) fails BadLog {
 // The runs decide what was unseen. An UNSEEN line that disagrees can't just be skipped, or the
 // stretch that it warns of would be shown as sound.
 fn check_unseen(marked: [(Stretch, Int)], gaps: [Stretch]) fails BadLog {
+  claim if succeeds {
+    every each in marked { is_inside_one(gaps, each.0) }
+  }
+
   for (part, line) in marked {
     if stretch.enclosing(gaps, part) is none {
       fail BadLog { line, problem: :unseen_but_not_a_gap }

@@ -1,0 +1,70 @@
+// What a log's entries mean, said plainly for the claims on `parse`. None of this is ever run.
+
+import ./entry { Coded, Entry }
+import ./observation { Mark, Observation }
+import ./stretch { Distance }
+
+// The line that logs an observation, and the one that closes it, if that has been read.
+pub data Logged { opening: Coded, closing: Coded? }
+
+// Groups the coded lines by observation, in the order that they open.
+pub spec fn logged_in(entries: [Entry]) -> [Logged] {
+  last = entries.last() else return []
+  before = logged_in(entries[..entries.size - 1])
+  if last is :coded(line) { with_line(before, line) } else { before }
+}
+
+// No line is left out. One that closes nothing stands alone, even if its marker is an F.
+pub spec fn with_line(before: [Logged], line: Coded) -> [Logged] {
+  if before.any(each => each.is_closed_by(line)) {
+    before.map(each => if each.is_closed_by(line) {
+      Logged { ..each, closing: line }
+    } else {
+      each
+    })
+  } else {
+    before + [Logged { opening: line, closing: none }]
+  }
+}
+
+pub spec fn Logged.is_closed_by(self, line: Coded) -> Bool {
+  @open_number() is some(number) and line.marker == :closes(number) and line.code == @opening.code
+}
+
+pub spec fn Logged.open_number(self) -> u64? {
+  if @closing is none and @opening.marker is some(:opens(number)) { number } else { none }
+}
+
+// Whether an observation says just what its lines do.
+pub spec fn Logged.is_kept_as(self, kept: Observation) -> Bool {
+  if kept.code != @opening.code or @opening.marker is some(:closes(_)) { return false }
+  start = @opening.mark
+  end = @closing?.mark else return kept.start == start and kept.end is none
+  kept.start == Mark { ..start, clock: start.clock else end.clock }
+    and kept.end == Mark { ..end, clock: end.clock else start.clock }
+}
+
+// Whether the observations are the logged ones, in order, with none left open.
+pub spec fn are_kept_as(logged: [Logged], kept: [Observation]) -> Bool {
+  logged.size == kept.size
+    and every i, each in logged { each.open_number() is none and each.is_kept_as(kept[i]) }
+}
+
+// Whether a sliver lies between a START and the next STOP.
+pub spec fn is_in_a_run(entries: [Entry], sliver: Int) -> Bool {
+  last = entries.last() else return false
+  before = entries[..entries.size - 1]
+  is_in_a_run(before, sliver)
+    or (last is :stop(end)
+      and open_start(before) is some(start)
+      and start.units <= sliver < end.units)
+}
+
+// Returns the last START, unless a STOP has followed it.
+pub spec fn open_start(entries: [Entry]) -> Distance? {
+  match try entries.last() {
+    :start(start) => start
+    :stop(_) => none
+    :coded(_) | :unseen(_) => open_start(entries[..entries.size - 1])
+  }
+}
