@@ -55,9 +55,10 @@ from, so that you can find its video.
 
 ## The log format
 
-A log is UTF-8. It begins with the four headers above, in any order, and its length is in `m` or
-`ft`. Each line after them starts with a distance from the `from` manhole, of up to three decimals.
-Distances and the length are plain digits, with or without a point, and have no sign or exponent.
+A log is UTF-8, and its lines end in LF or CR LF. It begins with the four headers above, in any
+order, and its length is in `m` or `ft`. Each line after them starts with a distance from the `from`
+manhole, of up to three decimals. Distances and the length are plain digits, with or without a
+point, and have no sign or exponent.
 
 | After the distance | Meaning |
 |-|-|

@@ -73,6 +73,9 @@ fn content_lines(log: [u8]) -> List<Line> fails BadLog {
   var lines = List<Line>()
   for index, bytes in (log.strip_prefix(byte_order_mark) else log).split('\n').list() {
     text = bytes.trim().utf8() else fail BadLog { line: index + 1, problem: :not_utf8 }
+
+    // An editor shows a new line there, which would vanish into this one's remark or comment.
+    if text.has('\r') { fail BadLog { line: index + 1, problem: :bad_line_ending } }
     if text.is_empty() or text.starts_with("#") { continue }
     lines.push(Line { number: index + 1, text })
   }

@@ -102,23 +102,25 @@ fn body_refusal(entries: Str) -> Text { refusal(log_between("A", "B", entries)) 
 
 // The first entry is on line 5.
 test body_refusal {
-  "0 START | 1 CL 13"                    => "6 bad_clock"
-  "0 START | length 5 m"                 => "6 bad_distance"
-  "0 START | 20.001 STOP"                => "6 beyond_pipe"
-  "1 CL"                                 => "5 outside_run"
-  "1 STOP"                               => "5 outside_run"
-  "2 START | 1 CL | 3 STOP"              => "6 outside_run"
-  "0 START | 1 CL S1 | 4 CL F1 | 3 STOP" => "6 outside_run"
-  "0 START | 1 CL"                       => "5 never_stopped"
-  "0 START | 1 START | 2 STOP"           => "5 never_stopped"
-  "2 START | 1 STOP"                     => "6 ends_before_start"
-  "0 START | 2 CL S1 | 1 CL F1"          => "7 ends_before_start"
-  "0 START | 1 CL S1 | 2 RF S1"          => "7 marker_in_use"
-  "0 START | 1 CL F1"                    => "6 marker_not_open"
-  "0 START | 1 CL S1 | 2 RF F1"          => "7 marker_not_open"
-  "0 START | 1 CL S1 | 2 STOP"           => "6 never_closed"
-  "0 START | 1 UNSEEN 2 | 9 STOP"        => "6 unseen_but_not_a_gap"
-  "0 START | 9 STOP | 8 UNSEEN 20"       => "7 unseen_but_not_a_gap"
-  "0 UNSEEN 21"                          => "5 unseen_but_not_a_gap"
-  "0 START | 9 STOP | 10 UNSEEN 11"      => "accepted"
+  "0 START | 1 CL 13"                     => "6 bad_clock"
+  "0 START | length 5 m"                  => "6 bad_distance"
+  "0 START | 4 RF ; fine\r9 OB | 20 STOP" => "6 bad_line_ending"
+  "0 START | # note\r9 OB | 20 STOP"      => "6 bad_line_ending"
+  "0 START | 20.001 STOP"                 => "6 beyond_pipe"
+  "1 CL"                                  => "5 outside_run"
+  "1 STOP"                                => "5 outside_run"
+  "2 START | 1 CL | 3 STOP"               => "6 outside_run"
+  "0 START | 1 CL S1 | 4 CL F1 | 3 STOP"  => "6 outside_run"
+  "0 START | 1 CL"                        => "5 never_stopped"
+  "0 START | 1 START | 2 STOP"            => "5 never_stopped"
+  "2 START | 1 STOP"                      => "6 ends_before_start"
+  "0 START | 2 CL S1 | 1 CL F1"           => "7 ends_before_start"
+  "0 START | 1 CL S1 | 2 RF S1"           => "7 marker_in_use"
+  "0 START | 1 CL F1"                     => "6 marker_not_open"
+  "0 START | 1 CL S1 | 2 RF F1"           => "7 marker_not_open"
+  "0 START | 1 CL S1 | 2 STOP"            => "6 never_closed"
+  "0 START | 1 UNSEEN 2 | 9 STOP"         => "6 unseen_but_not_a_gap"
+  "0 START | 9 STOP | 8 UNSEEN 20"        => "7 unseen_but_not_a_gap"
+  "0 UNSEEN 21"                           => "5 unseen_but_not_a_gap"
+  "0 START | 9 STOP | 10 UNSEEN 11"       => "accepted"
 }
