@@ -28,6 +28,29 @@ test "every distance reads back as it was written" (distance: Distance) {
   expect read_distance(distance_text(distance)) == distance
 }
 
+// Any text becomes a code, of a letter and then letters or digits. No marker starts with X.
+fn code_from(text: Str) -> Text {
+  tail = text.upper_ascii().bytes.filter(byte => byte.is_letter() or byte.is_digit())
+  "X{tail.utf8_lossy()}"
+}
+
+test "every coded line reads back as it was written" (drawn: Coded) {
+  remark = drawn.mark.remark.trim()
+  coded = Coded { ..drawn, code: code_from(drawn.code), mark: Mark { ..drawn.mark, remark } }
+  expect Entry.read("{Entry.coded(coded)}") == :coded(coded)
+}
+
+test "every START, STOP and UNSEEN line reads back as it was written" (drawn: Stretch) {
+  line = each(Entry.start(drawn.start), Entry.stop(drawn.end), Entry.unseen(drawn))
+  expect Entry.read("{line}") == line
+}
+
+test "a code that only looks like a marker or a keyword is kept as a code" {
+  code = each("S", "F", "SA", "FC", "S1A", "F2B", "STOPS", "START1", "E1")
+  expect Entry.read("1 {code} S2")
+    == :coded(Coded { code, marker: :opens(2), mark: Mark { distance: 1 } })
+}
+
 fn problem_in(line: Str) -> Problem? {
   _ = Entry.read(line) catch problem { return problem }
   none
@@ -46,6 +69,7 @@ test problem_in {
   "1 10-02"                 => some(:bad_code)
   "1 CL,S1"                 => some(:bad_code)
   "1 CL 13"                 => some(:bad_clock)
+  "1 CL S+1"                => some(:bad_clock)
   "1 CL SX"                 => some(:bad_clock)
   "1 CL 10 02"              => some(:extra_words)
   "1 STOP 12"               => some(:extra_words)
