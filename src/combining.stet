@@ -89,7 +89,7 @@ fn observation_from(source: Source, first: [Observation], second: [Observation])
     (some(i), some(j)) => merged(first[i], second[j])
     (some(i), none) => first[i]
     (none, some(j)) => second[j]
-    (none, none) => panic("a source has at least one index")
+    (none, none) => never
   }
 }
 

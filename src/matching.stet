@@ -1,7 +1,7 @@
 // Chooses which observations of two surveys to merge.
 
 import ./observation { Observation }
-import ./stretch { Stretch, are_separate }
+import ./stretch { Stretch, are_separate, is_inside_one }
 import ./tolerance { Difference, Tolerance, comparing_is_symmetric, separation }
 
 // Where an observation of a combined survey came from: its index in one survey, or in both if it
@@ -77,6 +77,8 @@ pub fn pair_up(
   limit: Tolerance,
 ) -> List<Source> {
   proved require limit.distance >= 0, limit.hours >= 0, are_separate(seen)
+  proved require every each in first { is_inside_one(seen, each.extent()) }
+  proved require every each in second { is_inside_one(seen, each.extent()) }
   claim every source in result { source.is_allowed(first, second, seen, limit) }
   claim every i in 0..first.size { result.count(source => source.first == i) == 1 }
   claim every j in 0..second.size { result.count(source => source.second == j) == 1 }
@@ -224,6 +226,7 @@ spec fn Pool.offers(
 // Returns the index of the closest unused observation that may merge with `target`.
 fn Pool.closest_to(self, target: Observation, seen: [Stretch], limit: Tolerance) -> Size? {
   proved require limit.distance >= 0, limit.hours >= 0, are_separate(seen)
+  proved require is_inside_one(seen, target.extent())
   claim if result is some(index) { @offers(index, target, seen, limit) }
   claim every other in 0..@observations.size {
     if @offers(other, target, seen, limit) {
@@ -233,7 +236,7 @@ fn Pool.closest_to(self, target: Observation, seen: [Stretch], limit: Tolerance)
 
   // What lies on the two sides of an unseen stretch was never in view of the same camera, so it's
   // two defects however short the stretch is.
-  run = stretch.enclosing(seen, target.extent()) else panic("each observation is in a seen stretch")
+  run = stretch.enclosing(seen, target.extent()) else never
   earliest = target.start.distance - limit.distance
   skipped = @by_code_and_start.partition_point(index => {
     other = @observations[index]

@@ -164,7 +164,7 @@ fn Run.close(edit self, number: u64, closing: Coded) fails Problem {
   claim if succeeds { @logged == with_line(old @logged, closing) }
 
   index = @open.get(number) else fail :marker_not_open
-  edit opening = @found.get(index) else panic("an open marker's observation is in its run")
+  edit opening = @found[index]
   if opening.observation.code != closing.code { fail :marker_not_open }
   start = opening.observation.start
   end = closing.mark
@@ -194,8 +194,7 @@ fn Run.seen_until(self, end: Distance, line: Int) -> Stretch fails BadLog {
   }
 
   if @open.values().min() is some(index) {
-    unclosed = @found.get(index) else panic("an open marker's observation is in its run")
-    fail BadLog { line: unclosed.line, problem: :never_closed }
+    fail BadLog { line: @found[index].line, problem: :never_closed }
   }
 
   if end < @start { fail BadLog { line, problem: :ends_before_start } }

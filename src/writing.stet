@@ -193,7 +193,7 @@ spec fn encloses(lines: [Entry], start: Int, stop: Int, run: Stretch) -> Bool {
     and lines[start] == :start(run.start)
     and lines[stop] == :stop(run.end)
     and every at, line in lines {
-      (start < at < stop) == (line is :coded(_) and run.start <= line.distance() <= run.end)
+      (start < at < stop) == (line is :coded(coded) and run.start <= coded.mark.distance <= run.end)
     }
 }
 
