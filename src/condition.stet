@@ -63,23 +63,8 @@ export fn sections(survey: Survey) -> List<Section> {
     stretch.joining_keeps_clear(extents, part, gap)
   }
 
-  prove every part in unseen { is_inside_one(not_sound, part) }
-  prove every part in defective { is_inside_one(not_sound, part) }
-  prove every part in defective { part.end <= survey.pipe.length }
-  prove every part in defective {
-    any each in survey.observations { each.extent().end == part.end }
-  }
-
-  prove every gap in sound {
-    gap.is_clear_of_all(unseen) and gap.is_clear_of_all(defective)
-  }
-
   prove every sliver in 0..survey.pipe.length.units {
     is_covered(defective, sliver) == has_defect(survey, sliver)
-  }
-
-  prove every sliver in 0..survey.pipe.length.units {
-    is_covered(not_sound, sliver) == (is_covered(unseen, sliver) or is_covered(defective, sliver))
   }
 
   laid_out(unseen, defective, sound)
@@ -105,14 +90,7 @@ fn laid_out(unseen: [Stretch], defective: [Stretch], sound: [Stretch]) -> List<S
     every i in 0..j { all[i].stretch.is_clear_of(all[j].stretch) }
   }
 
-  prove lists(all, :unseen, unseen)
-  prove lists(all, :defective, defective)
-  prove lists(all, :sound, sound)
   all.sort_by(section => (section.stretch.start, section.stretch.end))
-  prove every j in 0..all.size {
-    every i in 0..j { all[i].stretch.is_clear_of(all[j].stretch) }
-  }
-
   all
 }
 

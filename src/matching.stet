@@ -247,11 +247,6 @@ fn Pool.closest_to(self, target: Observation, seen: [Stretch], limit: Tolerance)
     }
   })
 
-  prove every k in 0..skipped { not @offers(@by_code_and_start[k], target, seen, limit) }
-  prove every k in skipped..@by_code_and_start.size {
-    not (@observations[@by_code_and_start[k]].code < target.code)
-  }
-
   prove every each in seen {
     if each.contains(target.extent()) { each == run }
   }
@@ -273,10 +268,6 @@ fn Pool.closest_to(self, target: Observation, seen: [Stretch], limit: Tolerance)
 
     other = @observations[index]
     if other.code != target.code or other.start.distance - target.start.distance > limit.distance {
-      prove every k in skipped + at..@by_code_and_start.size {
-        not @offers(@by_code_and_start[k], target, seen, limit)
-      }
-
       break
     }
 

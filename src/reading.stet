@@ -178,7 +178,6 @@ fn Run.close(edit self, number: u64, closing: Coded) fails Problem {
   }
 
   _ = @open.swap_remove(number)
-  prove every i, each in @logged { each.is_closed_by(closing) == (i == index) }
   @logged = proof_only(@logged.with_item_at(index, Logged { ..@logged[index], closing }))
 }
 

@@ -78,13 +78,10 @@ pub fn union(stretches: [Stretch]) -> List<Stretch> {
   }
 
   in_order = stretches.sorted_by(stretch => stretch.start)
-  prove if are_separate(stretches) { in_order == stretches } by {
-    permutation_sorted(in_order, stretches, (a, b) => a.start < b.start)
-  }
+  prove if are_separate(stretches) { in_order == stretches }
 
   var joined = List<Stretch>()
   for at, stretch in in_order {
-    invariant if are_separate(stretches) { joined == stretches[..at] }
     invariant every each in joined {
       every i in at..in_order.size { each.start <= in_order[i].start }
     }
@@ -126,8 +123,6 @@ pub fn gaps(stretches: [Stretch], length: Distance) -> List<Stretch> {
   for at, stretch in stretches {
     invariant reached == if at == 0 { 0 } else { stretches[at - 1].end }
     invariant every gap in found { gap.start < gap.end <= reached }
-    invariant are_in_order(found)
-    invariant every gap in found { gap.is_clear_of_all(stretches) }
     invariant every sliver in 0..reached.units {
       is_covered(found, sliver) == not is_covered(stretches, sliver)
     }

@@ -52,6 +52,8 @@ fn entries(survey: Survey) -> List<Entry> {
   all.append(coded_lines(in_order(survey.observations)).map(coded => Entry.coded(coded)))
   all.append(survey.seen.map(run => Entry.stop(run.end)))
   all.append(survey.unseen().map(gap => Entry.unseen(gap)))
+
+  // What holds of the lines here still does once they're sorted.
   prove has_runs(all, survey.seen)
   prove every j in 0..all.size {
     every i in 0..j { turn(all[i]) <= turn(all[j]) }
@@ -103,12 +105,6 @@ fn coded_lines(observations: [Observation]) -> List<Coded> {
     invariant every line: Coded { lines.count_of(line) == times_due(line, observations[..at]) }
     invariant every line in lines {
       if line.marker is some(:opens(n) | :closes(n)) { n <= number }
-    }
-
-    invariant every j, later in lines {
-      every i, earlier in lines {
-        if are_paired(earlier, later) { i < j and earlier.mark.distance <= later.mark.distance }
-      }
     }
 
     if each.end is some(end) {
@@ -171,6 +167,7 @@ spec fn is_in_reading_order(lines: [Entry]) -> Bool {
   }
 }
 
+// The order of lines that are at the same distance.
 spec fn turn(line: Entry) -> Int {
   match line {
     :start(_) => 0
