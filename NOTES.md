@@ -18,8 +18,9 @@
    the caller's tolerance.
 3. **Unseen.** A stretch that neither camera reached is never shown as sound. It's marked unseen.
 4. **Nothing lost.** Every observation of either crew is in the combined log exactly once, and none
-   is made up.
+   is made up. A merge keeps both crews' remarks.
 5. **Same pipe.** Two logs are combined only if they're of one pipe, from its opposite ends.
+6. **No hang.** Every call into the library ends.
 
 ## Other rules
 - A combined log is measured from the first log's manhole.

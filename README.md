@@ -72,28 +72,43 @@ is the whole way around. Blank lines and lines that start with `#` are skipped.
 
 ## What's proved
 
-For every survey, once it has been parsed:
+The proofs start at a log's entries, once each line has been read, and stop at the entries that are
+written, before each is spelled out. They take Stet's own libraries on trust.
 
-- Reversing it twice restores all of it exactly. Reversing it once measures each distance from the
-  other end, and mirrors each clock position.
-- Two observations merge only when their codes agree, their distances and clock positions are within
-  the tolerance at both ends, and no unseen stretch lies between them.
-- No part of the pipe that neither camera reached is in a sound section. `unseen()`, the unseen
-  sections and the UNSEEN entries that are chosen for writing each cover exactly those parts.
-- Each observation of either survey is in the combined one exactly once, alone or merged, and none
-  is made up.
-- Two surveys are refused exactly when they aren't of one pipe, with one length and unit, from its
-  opposite ends, or the tolerance is negative.
+- **Reading.** If a log is accepted, its survey has each observation in it once and no other, and
+  each `F` closes its own `S`. Just what's between a `START` and its `STOP` counts as seen, and
+  nothing that's marked `UNSEEN` does.
+- **Reversing** a survey twice restores all of it exactly. Reversing it once measures each distance
+  from the other end, and mirrors each clock position.
+- **Refusing.** Two surveys are refused exactly when they aren't of one pipe, with one length and
+  unit, from its opposite ends, or the tolerance is negative.
+- **Merging.** Two observations merge only when their codes agree, their distances and clock
+  positions are within the tolerance at both ends, and no unseen stretch lies between them. Two that
+  could merge do, unless one of them merged with another that's closer, or as close and earlier in
+  its log.
+- **Nothing lost.** Each observation of either survey is in the combined one exactly once, alone or
+  merged, and none is made up. A merged one has both crews' remarks, at each end.
+- **Unseen.** No part of the pipe that neither camera reached is in a sound section. `unseen()`, the
+  unseen sections and the `UNSEEN` entries that are written each cover exactly those parts.
+- **Sections** run in order from one manhole to the other, with no gap or overlap. Each defect is in
+  a defective section and inside no sound one, even if it's at a single point.
+- **Writing.** Entries are in order of distance. Each stretch that was seen has one `START` and one
+  `STOP`, with just its own observations between them. Each observation is written once and no other
+  is, and each running defect has a number of its own, with its `S` before its `F`.
+- **No hang.** Every loop in the library ends, and none of its indexes or sums goes out of range.
+  That doesn't say how long a call takes.
 
 ## What's only tested
 
-- Reading text into a survey, and writing one as text.
-- That observations which can merge do, closest first, and that their remarks are kept.
-- That sections are in order, and that a defect at a single point interrupts a sound one.
-- The C++ wrapper and caller, by test/hosts.sh.
+- Splitting a log into lines, and skipping its comments.
+- Reading and writing the header, and the words of one entry: its distance, code, marker, clock
+  position and remark.
+- That a good log is accepted, a written one among them, and which line and problem a bad one is
+  refused with.
+- The C++ wrapper and caller, by test/hosts.sh, and the calls behind `pipe()` and `observations()`.
 
-Four lookups that only a bug could fail are checked at run time. The wrapper throws
-`std::runtime_error` for those, and if the library runs out of memory.
+One lookup that only a bug could fail, of a header line's first word, is checked at run time. The
+wrapper throws `std::runtime_error` for that, and if the library runs out of memory.
 
 Combining two logs of 200,000 observations took 0.6 s. The time grows with the square of how many
 of one code lie within one tolerance: 20,000 at the same spot in each log took 10 s.
