@@ -106,6 +106,8 @@ test body_refusal {
   "0 START | length 5 m"                  => "6 bad_distance"
   "0 START | 4 RF ; fine\r9 OB | 20 STOP" => "6 bad_line_ending"
   "0 START | # note\r9 OB | 20 STOP"      => "6 bad_line_ending"
+  "0 START | 4 RF ; \u{b}9 OB | 20 STOP"  => "6 bad_line_ending"
+  "0 START | #\u{2028}9 OB | 20 STOP"     => "6 bad_line_ending"
   "0 START | 20.001 STOP"                 => "6 beyond_pipe"
   "1 CL"                                  => "5 outside_run"
   "1 STOP"                                => "5 outside_run"
