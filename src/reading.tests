@@ -1,3 +1,4 @@
+import extra/ucd/breaks
 import ./arc { Arc }
 import ./samples { Trip, entries_of, from_a, log_between, observed_on }
 
@@ -125,4 +126,34 @@ test body_refusal {
   "0 START | 9 STOP | 8 UNSEEN 20"        => "7 unseen_but_not_a_gap"
   "0 UNSEEN 21"                           => "5 unseen_but_not_a_gap"
   "0 START | 9 STOP | 10 UNSEEN 11"       => "accepted"
+}
+
+// Unicode's own tables say which characters start a new line.
+fn starts_a_line(char: Char) -> Bool {
+  breaks.line_segments("a{char}b").list().count(part => part.break_kind == :mandatory) > 1
+}
+
+// Puts a character between each kind of free text and an entry. Only LF may start a new line, since
+// any other would hide the entry. Every other character is just part of the text.
+fn expect_nothing_hidden_by(char: Char) {
+  if char == '\n' { return }
+  for (line, log) in [
+    (4, "from A\nto B\nlength 20 m\npipe P{char}0 START"),
+    (6, log_between("A", "B", "0 START | 4 RF ; fine{char}9 OB | 20 STOP")),
+    (6, log_between("A", "B", "0 START | # note{char}9 OB | 20 STOP")),
+  ] {
+    due: Text = if starts_a_line(char) { "{line} bad_line_ending" } else { "accepted" }
+    expect refusal(log) == due
+  }
+}
+
+test "no space or control character hides an entry" {
+  for code in 0..=0xffff {
+    char = Char.of(u32(code)) else continue
+    if char.is_space() or char.is_unsafe_to_print() { expect_nothing_hidden_by(char) }
+  }
+}
+
+test "no other character hides an entry, or gets a log refused" (char: Char) {
+  expect_nothing_hidden_by(char)
 }
