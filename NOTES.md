@@ -39,5 +39,6 @@
 - Lines within a run may be out of order, since a camera can back up. Runs may overlap.
 - A run with no STOP is refused, so a file that was cut short can't show its lost part as sound.
 - A log is refused if an UNSEEN line overlaps a run, or if a line with no code has a remark.
-- A log is refused if it has a CR in the middle of a line, which could hide the entry after it.
+- A log is refused if a line has another of Unicode's line breaks in it, such as CR, a vertical tab
+  or U+2028, which could hide the entry after it. A CR or a form feed at either end is just a space.
 - Writing a log sorts its lines, joins runs that meet, renumbers its markers and drops `#` comments.

@@ -20,7 +20,7 @@ pub table Problem      | message: Str {
   never_closed         | "this running defect isn't closed before the STOP"
   unseen_but_not_a_gap | "this stretch is marked UNSEEN, but isn't part of a gap between runs"
   beyond_pipe          | "this is past the end of the pipe"
-  bad_line_ending      | "a line has to end in LF or CR LF, and not in CR alone"
+  bad_line_ending      | "a line has to end in LF or CR LF, and not in CR alone or any other line break"
 }
 
 // Why a log was refused. Lines are counted from 1.
