@@ -113,7 +113,8 @@ test body_refusal {
   "1 CL"                                  => "5 outside_run"
   "1 STOP"                                => "5 outside_run"
   "2 START | 1 CL | 3 STOP"               => "6 outside_run"
-  "0 START | 1 CL S1 | 4 CL F1 | 3 STOP"  => "6 outside_run"
+  "0 START | 1 CL S1 | 4 CL F1 | 3 STOP"  => "7 outside_run"
+  "2 START | 1 CL S1 | 3 CL F1 | 4 STOP"  => "6 outside_run"
   "0 START | 1 CL"                        => "5 never_stopped"
   "0 START | 1 START | 2 STOP"            => "5 never_stopped"
   "2 START | 1 STOP"                      => "6 ends_before_start"
