@@ -1,6 +1,6 @@
 import extra/ucd/breaks
 import ./arc { Arc }
-import ./samples { Trip, entries_of, from_a, log_between, observed_on }
+import ./samples { Place, Trip, distance_at, entries_of, from_a, log_between, observed_on }
 
 const elm_street = """
   # Elm Street, second crew
@@ -127,6 +127,21 @@ test body_refusal {
   "0 START | 9 STOP | 8 UNSEEN 20"        => "7 unseen_but_not_a_gap"
   "0 UNSEEN 21"                           => "5 unseen_but_not_a_gap"
   "0 START | 9 STOP | 10 UNSEEN 11"       => "accepted"
+}
+
+test "a run that's too short is blamed on a line that's outside it" (trip: Trip, ends: [Place; 2]) {
+  (start, stop) = (distance_at(min(ends[0], ends[1])), distance_at(max(ends[0], ends[1])))
+  var lines = entries_of([trip]).split_text(" | ").map(line => "{line}")
+  lines[0] = "{start} START"
+  lines[lines.size - 1] = "{stop} STOP"
+
+  var due = List<Text>()
+  for index, line in lines {
+    if not (start <= Entry.read(line).distance() <= stop) { due.push("{5 + index} outside_run") }
+  }
+
+  answer = body_refusal(lines.join(" | "))
+  if due.is_empty() { expect answer == "accepted" } else { expect due.has(answer) }
 }
 
 // Unicode's own tables say which characters start a new line.
