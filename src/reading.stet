@@ -131,8 +131,8 @@ fn read_length(text: Str) -> (Distance, Unit)? {
   if length > 0 { (length, unit) } else { none }
 }
 
-// An observation, and the line that opened it.
-data Found { observation: Observation, line: Int }
+// An observation, the line that opened it, and the one that closed it, if any has.
+data Found { observation: Observation, line: Int, closing_line: Int? = none }
 
 // A camera's run, between its START and its STOP.
 type Run {
@@ -154,7 +154,7 @@ fn Run.add(edit self, coded: Coded, line: Int) fails Problem {
   claim if succeeds { @logged == with_line(old @logged, coded) }
 
   match coded.marker {
-    some(:closes(number)) => return @close(number, coded)
+    some(:closes(number)) => return @close(number, coded, line)
     some(:opens(number)) => {
       if @open.has(number) { fail :marker_in_use }
       @open[number] = @found.size
@@ -166,7 +166,7 @@ fn Run.add(edit self, coded: Coded, line: Int) fails Problem {
   @logged = proof_only(@logged + [Logged { opening: coded, closing: none }])
 }
 
-fn Run.close(edit self, number: u64, closing: Coded) fails Problem {
+fn Run.close(edit self, number: u64, closing: Coded, line: Int) fails Problem {
   proved require closing.marker == :closes(number)
   claim @start == old @start
   claim if succeeds { @logged == with_line(old @logged, closing) }
@@ -185,6 +185,7 @@ fn Run.close(edit self, number: u64, closing: Coded) fails Problem {
     end: Mark { ..end, clock: end.clock else start.clock },
   }
 
+  opening.closing_line = line
   _ = @open.swap_remove(number)
   @logged = proof_only(@logged.with_item_at(index, Logged { ..@logged[index], closing }))
 }
@@ -207,7 +208,9 @@ fn Run.seen_until(self, end: Distance, line: Int) -> Stretch fails BadLog {
   if end < @start { fail BadLog { line, problem: :ends_before_start } }
   seen = Stretch { start: @start, end }
   if @found.first_where(each => not seen.contains(each.observation.extent())) is some(stray) {
-    fail BadLog { line: stray.line, problem: :outside_run }
+    opens_inside = @start <= stray.observation.start.distance <= end
+    blamed = if opens_inside and stray.closing_line is some(closing) { closing } else { stray.line }
+    fail BadLog { line: blamed, problem: :outside_run }
   }
 
   seen
