@@ -30,6 +30,10 @@ fn entries(survey: Survey) -> List<Entry> {
       == not survey.has_seen(sliver)
   }
 
+  claim every line in result {
+    if line is :unseen(gap) { gap.start < gap.end <= survey.pipe.length }
+  }
+
   // Each run has one START and one STOP, and there are no others.
   claim has_runs(result, survey.seen)
   claim is_in_reading_order(result)
