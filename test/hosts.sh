@@ -36,6 +36,25 @@ diff dist/output examples/combined.log
 run 0 sections dist/reversed.log
 grep -qx '31.400 38.000 unseen' dist/output
 
+run 0 sections examples/from-105.log
+diff dist/output - <<END
+0.000 9.000 sound
+9.000 9.000 defective
+9.000 22.000 sound
+22.000 31.400 defective
+31.400 61.500 unseen
+END
+
+# The two crews' roots are 0.3 m and one hour apart, so both parts of the tolerance have to arrive.
+printf 'pipe P\nfrom A\nto B\nlength 20 m\n0 START\n9 RF 03\n12 STOP\n' >dist/a.log
+printf 'pipe P\nfrom B\nto A\nlength 20 m\n0 START\n10.7 RF 08\n12 STOP\n' >dist/b.log
+roots_within() {
+  run 0 combine dist/a.log dist/b.log "$1" "$2"
+  grep -c RF dist/output
+}
+
+[ "$(roots_within 300 1) $(roots_within 299 1) $(roots_within 300 0)" = "1 2 2" ]
+
 run 1 combine examples/from-104.log examples/from-104.log 300 1
 grep -q 'has to start at the manhole' dist/output
 run 1 combine examples/from-104.log examples/from-105.log 0.3 1

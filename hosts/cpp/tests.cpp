@@ -29,6 +29,16 @@ template <class Error> Error thrown_by(auto action) {
   throw std::logic_error("nothing was thrown");
 }
 
+void the_pipe_and_every_observation_reach_the_caller() {
+  Survey survey = Survey::parse("pipe P-1\nfrom A\nto B\nlength 9 ft\n0 START\n2 RF\n1 OB\n3 STOP");
+  Pipe pipe = survey.pipe();
+  assert(pipe.name == "P-1" && pipe.start_manhole == "A" && pipe.end_manhole == "B");
+  assert(pipe.length == 9'000 && pipe.unit == sewerlog_Unit_feet);
+
+  auto all = survey.observations();
+  assert(all.size() == 2 && view(all[0].code) == "RF" && view(all[1].code) == "OB");
+}
+
 void reversing_mirrors_and_restores() {
   Survey original = from_a("0 START\n0.1 CL S1 01-03 ; é\n7.777 CL F1\n8 STOP");
   Survey turned = original.reversed();
@@ -115,6 +125,7 @@ int main() {
   allocator.release = std::free;
   sewerlog_use_allocator(&allocator);
 
+  the_pipe_and_every_observation_reach_the_caller();
   reversing_mirrors_and_restores();
   merging_follows_the_tolerance();
   the_gap_is_unseen();
