@@ -1,6 +1,9 @@
 # Notes
 
 ## Open questions
+- **Should a log have a line that ends it?** It has none, so a file that was cut just after a STOP
+  is accepted. If a lost run went over the same pipe as a kept one, its defects are shown as sound.
+  A log that this library wrote is safe, since its runs never overlap.
 - **What do the county's logs look like?** SPEC.md names no format, so README.md defines one, with
   S and F markers for running defects. No log from a real crew has been tried.
 - **Do any codes depend on the direction of travel?** There's no list of codes, so none is
@@ -37,7 +40,8 @@
   codes are written in capitals.
 - A distance may be written `.5`, `5.` or `007`, and may have zeros after its third decimal.
 - Lines within a run may be out of order, since a camera can back up. Runs may overlap.
-- A run with no STOP is refused, so a file that was cut short can't show its lost part as sound.
+- A run with no STOP is refused, and so is a file that was cut inside a run. If one was cut between
+  runs, what only the lost runs saw is unseen.
 - A log is refused if an UNSEEN line overlaps a run, or if a line with no code has a remark.
 - A log is refused if a line has another of Unicode's line breaks in it, such as CR, a vertical tab
   or U+2028, which could hide the entry after it. A CR or a form feed at either end is just a space.

@@ -51,3 +51,18 @@ test "what neither camera passed is unseen in the combined log" (a: List<Trip>, 
     expect shown.map(each => each.condition == :unseen) == [is_unseen]
   }
 }
+
+fn sound_parts(surveyed: Survey) -> List<Stretch> {
+  sections(surveyed).filter(each => each.condition == :sound).map(each => each.stretch)
+}
+
+// A crew's own log has no such promise, since a run that's lost may overlap one that's kept.
+test "a written log that's cut short shows nothing more as sound" (trips: List<Trip>) {
+  whole = from_a(entries_of(trips))
+  sound = sound_parts(whole)
+  lines = write(whole).lines()
+  for kept in 0..lines.size {
+    cut = parse(lines[..kept].join("\n")) catch _ { continue }
+    expect sound_parts(cut).all(part => sound.has(part))
+  }
+}

@@ -58,7 +58,8 @@ fn read_body(take pipe: Pipe, lines: [Line]) -> Survey fails BadLog {
     body.add(entry, line.number)
   }
 
-  // A file that was cut short ends here too, so its lost lines can't pass for sound pipe.
+  // A file that was cut inside a run ends here too, so that run's lost lines can't pass for sound
+  // pipe.
   if body.current is some(run) { fail BadLog { line: run.line, problem: :never_stopped } }
   whole = Survey.new(pipe, body.runs, take body.observations)
   check_unseen(body.marked_unseen, whole.unseen())

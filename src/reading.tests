@@ -66,7 +66,7 @@ test "a log that was saved on Windows reads the same" {
   expect parse("\u{feff}{elm_street.replace("\n", "\r\n")}") == parse(elm_street)
 }
 
-test "a log that's cut short is refused, or has seen nothing, or has lost nothing" {
+test "a log of one run that's cut short is refused, or has seen nothing, or has lost nothing" {
   cut = parse(elm_street.bytes[..each(0..elm_street.size)]) catch _ { return }
   expect cut.seen.is_empty() or cut == parse(elm_street)
 }
