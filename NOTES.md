@@ -9,6 +9,10 @@
 - **Do any codes depend on the direction of travel?** There's no list of codes, so none is
   rewritten. A code or a remark that says "bends left" still says so in a reversed log.
 - **Are some codes not defects?** Every code counts as one, so a tap or a joint isn't called sound.
+- **Is there a list of codes to check against?** Without one, a slip can pass for a code. `CLS1` and
+  `CLF1` are two points with sound pipe between them, and `5 UNSEN 9` in a run is a defect at 9 o'clock.
+- **Should a merge keep the second crew's position too?** It keeps the first's, so the spot where
+  only the second crew put a point defect, up to one tolerance away, may be shown as sound.
 - **What if the two logs give different lengths?** They're refused, since either choice would move
   every defect in one of them, and could hide an unseen stretch.
 - **What if a running defect is still open where the camera stops?** The log is refused, since the

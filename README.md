@@ -35,7 +35,8 @@ ends of a pipe as one log, with any stretch that neither camera reached marked a
 
 ## Call it from C++
 
-Include [hosts/cpp/sewerlog.hpp](hosts/cpp/sewerlog.hpp), and link as above, with gcc or clang.
+Include [hosts/cpp/sewerlog.hpp](hosts/cpp/sewerlog.hpp), and link as above, with gcc or clang. If a
+class of yours holds one of the library's types, compile with `-fvisibility=hidden`, or gcc warns.
 
 ```cpp
 #include "sewerlog.hpp"
@@ -87,7 +88,8 @@ written, before each is spelled out. They take Stet's own libraries on trust.
   could merge do, unless one of them merged with another that's closer, or as close and earlier in
   its log.
 - **Nothing lost.** Each observation of either survey is in the combined one exactly once, alone or
-  merged, and none is made up. A merged one has both crews' remarks, at each end.
+  merged, and none is made up. A merged one has both crews' remarks, at each end, but only the first
+  crew's position, except that a running defect takes the outer distance at each end.
 - **Unseen.** No part of the pipe that neither camera reached is in a sound section. `unseen()`, the
   unseen sections and the `UNSEEN` entries that are written each cover exactly those parts.
 - **Sections** run in order from one manhole to the other, with no gap or overlap. Each defect is in
@@ -105,10 +107,13 @@ written, before each is spelled out. They take Stet's own libraries on trust.
   position and remark.
 - That a good log is accepted, a written one among them, and which line and problem a bad one is
   refused with.
+- Which reason is given when two surveys are refused.
 - The C++ wrapper and caller, by test/hosts.sh, and the calls behind `pipe()` and `observations()`.
 
 One lookup that only a bug could fail, of a header line's first word, is checked at run time. The
-wrapper throws `std::runtime_error` for that, and if the library runs out of memory.
+wrapper throws `std::runtime_error` for that, and if the library runs out of memory. Your surveys are
+still good afterward, but what that call had allocated isn't freed.
 
 Combining two logs of 200,000 observations took 0.6 s. The time grows with the square of how many
-of one code lie within one tolerance: 20,000 at the same spot in each log took 10 s.
+of one code lie within one tolerance: 20,000 at the same spot in each log took 10 s, and 16,000
+scattered within one tolerance took 30 s.
