@@ -1,4 +1,3 @@
-import extra/ucd/breaks
 import ./arc { Arc }
 import ./samples { Place, Trip, distance_at, entries_of, from_a, log_between, observed_on }
 
@@ -144,9 +143,9 @@ test "a run that's too short is blamed on a line that's outside it" (trip: Trip,
   if due.is_empty() { expect answer == "accepted" } else { expect due.has(answer) }
 }
 
-// Unicode's own tables say which characters start a new line.
+// Of Unicode's white space, the controls and separators start a new line, apart from a tab.
 fn starts_a_line(char: Char) -> Bool {
-  breaks.line_segments("a{char}b").list().count(part => part.break_kind == :mandatory) > 1
+  char.is_space() and char.is_unsafe_to_print() and char != '\t'
 }
 
 // Puts a character between each kind of free text and an entry. Only LF may start a new line, since
