@@ -71,6 +71,18 @@ The marker `S1` opens running defect 1, and `F1` with the same code closes it. A
 hour, such as `03`, or a clockwise range, such as `10-02`, as seen facing the `to` manhole. `12-12`
 is the whole way around. Blank lines and lines that start with `#` are skipped.
 
+## Limits
+
+- The format is this library's own, and has no end line. So a file that's cut just after a `STOP`
+  can't be told from a whole one. If a lost run overlapped a kept one, its defects show as sound.
+- A merged point is at the first crew's position, so the second crew's spot may show as sound. The
+  tolerance is your word that the two are one defect.
+- There's no list of codes, so none is checked or turned around, and each counts as a defect. A slip
+  such as `CLS1` passes for a code, "bends left" still says so when reversed, and a tap isn't sound.
+- The time to combine grows with the square of how many of one code lie within one tolerance: 20,000
+  at the same spot in each log took 10 s, and 16,000 scattered within one tolerance took 30 s.
+  Ordinary logs of 200,000 observations each took 0.6 s.
+
 ## What's proved
 
 The proofs start at a log's entries, once each line has been read, and stop at the entries that are
@@ -113,7 +125,3 @@ written, before each is spelled out. They take Stet's own libraries on trust.
 One lookup that only a bug could fail, of a header line's first word, is checked at run time. The
 wrapper throws `std::runtime_error` for that, and if the library runs out of memory. Your surveys are
 still good afterward, but what that call had allocated isn't freed.
-
-Combining two logs of 200,000 observations took 0.6 s. The time grows with the square of how many
-of one code lie within one tolerance: 20,000 at the same spot in each log took 10 s, and 16,000
-scattered within one tolerance took 30 s.
