@@ -67,9 +67,11 @@ point, and have no sign or exponent.
 | `CODE [MARKER] [CLOCK] [; remark]` | An observation, inside a run. A code is a letter, and then letters or digits. |
 | `UNSEEN DISTANCE` | No camera saw from here to there. Crews needn't write it: whatever is outside a run is unseen. |
 
-The marker `S1` opens running defect 1, and `F1` with the same code closes it. A clock position is an
-hour, such as `03`, or a clockwise range, such as `10-02`, as seen facing the `to` manhole. `12-12`
-is the whole way around. Blank lines and lines that start with `#` are skipped.
+The marker `S1` opens running defect 1, and `F1` with the same code, in the same run, closes it. One
+that's still open at its run's `STOP` ends there, and is written with its `F`.
+
+A clock position is an hour, such as `03`, or a clockwise range, such as `10-02`, as seen facing the
+`to` manhole. `12-12` is the whole way around. Blank lines and lines that start with `#` are skipped.
 
 ## Limits
 

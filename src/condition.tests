@@ -26,6 +26,13 @@ test "defects that overlap share a section" {
     == "sound to 2.0, defective to 8.0, unseen to 20.0"
 }
 
+test "pipe isn't sound from an open defect's S to the STOP" {
+  expect outline("0 START | 6 DS S1 05-07 ; silt | 9 OB | 9 STOP")
+    == "sound to 6.0, defective to 9.0, unseen to 20.0"
+  expect outline("0 START | 6 DS S1 | 9 STOP | 0 START | 20 STOP")
+    == "sound to 6.0, defective to 9.0, sound to 20.0"
+}
+
 test "the sections join up, and no defect is inside a sound one" (trips: List<Trip>) {
   surveyed = from_a(entries_of(trips))
   all = sections(surveyed)

@@ -11,7 +11,22 @@ pub data Logged { opening: Coded, closing: Coded? }
 pub spec fn logged_in(entries: [Entry]) -> [Logged] {
   last = entries.last() else return []
   before = logged_in(entries[..entries.size - 1])
-  if last is :coded(line) { with_line(before, line) } else { before }
+  match last {
+    :coded(line) => with_line(before, line)
+    :stop(end) => with_stop(before, end)
+    :start(_) | :unseen(_) => before
+  }
+}
+
+// A STOP stands for an F, with no clock position and no remark, for each defect that's still open.
+pub spec fn with_stop(before: [Logged], end: Distance) -> [Logged] {
+  before.map(each => each.stopped_at(end))
+}
+
+pub spec fn Logged.stopped_at(self, end: Distance) -> Logged {
+  number = @open_number() else return self
+  closing = Coded { code: @opening.code, marker: :closes(number), mark: Mark { distance: end } }
+  Logged { ..self, closing }
 }
 
 // No line is left out. One that closes nothing stands alone, even if its marker is an F.

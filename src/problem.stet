@@ -1,5 +1,7 @@
 // The ways that a log can be wrong.
 
+// No log is refused as never_closed. It's kept so that C++ which names it still compiles, and the
+// cases after it keep their numbers.
 pub table Problem      | message: Str {
   not_utf8             | "the text isn't UTF-8"
   bad_header           | "expected pipe, from, to or length, and then its value"

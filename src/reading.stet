@@ -1,7 +1,7 @@
 // Reads a whole log, and checks that its lines fit together.
 
 import ./entry { Coded, Entry, read_distance }
-import ./meaning { Logged, are_kept_as, is_in_a_run, logged_in, open_start, with_line }
+import ./meaning { Logged, are_kept_as, is_in_a_run, logged_in, open_start, with_line, with_stop }
 import ./observation { Mark, Observation }
 import ./problem { BadLog, Problem }
 import ./stretch { Distance, Stretch, is_covered, is_inside_one }
@@ -175,35 +175,31 @@ fn Run.close(edit self, number: u64, closing: Coded, line: Int) fails Problem {
   index = @open.get(number) else fail :marker_not_open
   edit opening = @found[index]
   if opening.observation.code != closing.code { fail :marker_not_open }
-  start = opening.observation.start
-  end = closing.mark
-  if end.distance < start.distance { fail :ends_before_start }
+  if closing.mark.distance < opening.observation.start.distance { fail :ends_before_start }
 
-  // A clock position that's given at only one marker holds for both.
-  opening.observation = Observation {
-    code: closing.code,
-    start: Mark { ..start, clock: start.clock else end.clock },
-    end: Mark { ..end, clock: end.clock else start.clock },
-  }
-
+  opening.observation = ended_at(opening.observation, closing.mark)
   opening.closing_line = line
   _ = @open.swap_remove(number)
   @logged = proof_only(@logged.with_item_at(index, Logged { ..@logged[index], closing }))
 }
 
-// Returns what the run saw, if it can stop at `end`.
+// A clock position that's given at only one end of a running defect holds for both.
+fn ended_at(opened: Observation, end: Mark) -> Observation {
+  proved require opened.start.distance <= end.distance
+
+  Observation {
+    code: opened.code,
+    start: Mark { ..opened.start, clock: opened.start.clock else end.clock },
+    end: Mark { ..end, clock: end.clock else opened.start.clock },
+  }
+}
+
+// Returns what the run saw, if it can stop at `end`. Of a defect that's still open, only the S has
+// to be inside the run.
 fn Run.seen_until(self, end: Distance, line: Int) -> Stretch fails BadLog {
   claim if succeeds { result.start == @start and result.end == end }
   claim if succeeds {
     every each in @found { result.contains(each.observation.extent()) }
-  }
-
-  claim if succeeds {
-    every each in @logged { each.open_number() is none }
-  }
-
-  if @open.values().min() is some(index) {
-    fail BadLog { line: @found[index].line, problem: :never_closed }
   }
 
   if end < @start { fail BadLog { line, problem: :ends_before_start } }
@@ -215,6 +211,21 @@ fn Run.seen_until(self, end: Distance, line: Int) -> Stretch fails BadLog {
   }
 
   seen
+}
+
+// Returns what the run found. A defect that's still open ends at the STOP, since a crew that's
+// blocked never sees its end.
+fn Run.observations_in(self, seen: Stretch) -> List<Observation> {
+  proved require every each in @found { seen.contains(each.observation.extent()) }
+  claim are_kept_as(with_stop(@logged, seen.end), result)
+  claim every each in result { seen.contains(each.extent()) }
+
+  var all = @found.map(each => each.observation)
+  for _, index in @open {
+    all[index] = ended_at(@found[index].observation, Mark { distance: seen.end })
+  }
+
+  all
 }
 
 // The entries that have been read so far.
@@ -244,7 +255,11 @@ fn Body.add(edit self, entry: Entry, line: Int) fails BadLog {
   }
 
   claim if succeeds {
-    @logged() == if entry is :coded(coded) { with_line(before, coded) } else { before }
+    @logged() == match entry {
+      :coded(coded) => with_line(before, coded)
+      :stop(end) => with_stop(before, end)
+      :start(_) | :unseen(_) => before
+    }
   }
 
   claim if succeeds {
@@ -271,9 +286,10 @@ fn Body.add(edit self, entry: Entry, line: Int) fails BadLog {
     }
     :stop(end) => {
       run = @current.take() else fail BadLog { line, problem: :outside_run }
-      @runs.push(run.seen_until(end, line))
-      @observations.append(run.found.map(each => each.observation))
-      @finished = proof_only(@finished + run.logged)
+      seen = run.seen_until(end, line)
+      @runs.push(seen)
+      @observations.append(run.observations_in(seen))
+      @finished = proof_only(@finished + with_stop(run.logged, end))
     }
     :unseen(gap) => @marked_unseen.push((gap, line))
   }

@@ -77,6 +77,22 @@ test "a camera may back up, try again, and use a closed marker's number again" {
   expect read.seen == [Stretch { start: 0, end: 9 }]
 }
 
+fn running_defects(entries: Str) -> List<(Text, Distance, Distance)> {
+  from_a(entries).observations
+    .filter_map(each => (copy each.code, each.start.distance, try each.end?.distance))
+}
+
+test "a running defect that's still open ends at the STOP of its own run" {
+  first_run = "0 START | 6 DS S1 | 7 CL S2 12 | 9 STOP"
+  expect running_defects("{first_run} | 12 START | 15 DS S1 | 20 STOP")
+    == [("DS", 6, 9), ("CL", 7, 9), ("DS", 15, 20)]
+  expect body_refusal("{first_run} | 12 START | 15 DS F1 | 20 STOP") == "10 marker_not_open"
+  expect running_defects("{first_run} | 8 START | 20 STOP") == [("DS", 6, 9), ("CL", 7, 9)]
+  expect running_defects("0 START | 9 DS S1 | 9 STOP") == [("DS", 9, 9)]
+  expect running_defects("0 START | 1 A S1 | 2 A F1 | 3 B S1 | 9 STOP")
+    == [("A", 1, 2), ("B", 3, 9)]
+}
+
 fn refusal(log: [u8]) -> Text {
   _ = parse(log) catch bad { return "{bad.line} {bad.problem.name}" }
   "accepted"
@@ -121,7 +137,12 @@ test body_refusal {
   "0 START | 1 CL S1 | 2 RF S1"           => "7 marker_in_use"
   "0 START | 1 CL F1"                     => "6 marker_not_open"
   "0 START | 1 CL S1 | 2 RF F1"           => "7 marker_not_open"
-  "0 START | 1 CL S1 | 2 STOP"            => "6 never_closed"
+  "0 START | 1 CL S1 | 2 STOP"            => "accepted"
+  "0 START | 10 DS S1 | 9 STOP"           => "6 outside_run"
+  "2 START | 1 DS S1 | 9 STOP"            => "6 outside_run"
+  "5 START | 6 DS S1 | 3 STOP"            => "7 ends_before_start"
+  "0 START | 6 DS S1"                     => "5 never_stopped"
+  "0 START | 6 DS S1 | 7 START | 9 STOP"  => "5 never_stopped"
   "0 START | 1 UNSEEN 2 | 9 STOP"         => "6 unseen_but_not_a_gap"
   "0 START | 9 STOP | 8 UNSEEN 20"        => "7 unseen_but_not_a_gap"
   "0 UNSEEN 21"                           => "5 unseen_but_not_a_gap"

@@ -21,8 +21,9 @@ pub type Code = crack | roots
 pub type Remark = blank | usual | other
 pub data Reading { place: Place, clock: Arc?, remark: Remark }
 
-// A running defect that's closed late is still open while the rest of its run is logged.
-pub data Sighting { code: Code, start: Reading, end: Reading?, is_closed_late: Bool }
+// A running defect's F comes right after its S, or after the rest of its run, or is left out.
+pub type Closing = at_once | late | left_open
+pub data Sighting { code: Code, start: Reading, end: Reading?, closing: Closing }
 pub data Trip { start: Place, end: Place, sightings: List<Sighting> }
 
 pub fn distance_at(place: Place) -> Distance { Measure.units(2500 * place) }
@@ -55,13 +56,18 @@ pub fn entries_of(trips: [Trip]) -> Text {
   for trip in trips {
     (low, high) = trip.span()
     lines.push("{distance_at(low)} START")
-    var late = List<Text>()
+    var late = List<Text>(), number = 0
     for seen in trip.sightings {
       (near, far) = seen.in_order()
-      number = late.size
       lines.push(line_for(seen.code, if far is none { "" } else { "S{number}" }, near))
       closing = line_for(seen.code, "F{number}", far else continue)
-      if seen.is_closed_late { late.push(closing) } else { lines.push(closing) }
+      match seen.closing {
+        :at_once => lines.push(closing)
+        :late => late.push(closing)
+        :left_open => {}
+      }
+
+      if seen.closing != :at_once { number += 1 }
     }
 
     lines.append(late)
@@ -78,14 +84,16 @@ fn line_for(code: Code, marker: Str, reading: Reading) -> Text {
 
 // Returns what the log of some trips says, worked out without the library's reader.
 pub fn observed_on(trips: [Trip]) -> List<Observation> {
-  trips.flat_map(trip => trip.sightings).map(seen => {
-    (near, far) = seen.in_order()
+  trips.flat_map(trip => trip.sightings.map(seen => {
+    (near, closing) = seen.in_order()
+    stop = Reading { place: trip.span().1, clock: none, remark: :blank }
+    far = closing.map(end => if seen.closing == :left_open { stop } else { end })
     Observation {
       code: seen.code.name.upper_ascii(),
       start: mark_for(near, near.clock else far?.clock),
       end: far.map(end => mark_for(end, end.clock else near.clock)),
     }
-  })
+  }))
 }
 
 fn mark_for(reading: Reading, clock: Arc?) -> Mark {

@@ -20,6 +20,15 @@ test "a reversed log opens and closes its markers the other way round" {
     """
 }
 
+test "a defect that was open at the STOP is written and reversed with an F" {
+  silted = from_a("0 START | 6 DS S1 05-07 ; silt | 9 OB | 9 STOP")
+  expect written_entries(silted)
+    == "0.0 START | 6.0 DS S1 05-07 ; silt | 9.0 DS F1 05-07 | 9.0 OB | 9.0 STOP | 9.0 UNSEEN 20.0"
+  expect written_entries(silted.reversed())
+    == "0.0 UNSEEN 11.0 | 11.0 START | 11.0 OB | 11.0 DS S1 05-07 | 14.0 DS F1 05-07 ; silt | "
+      + "20.0 STOP"
+}
+
 test "a pipe that no camera got into is unseen from end to end" {
   expect written_entries(from_a("")) == "0.0 UNSEEN 20.0"
   expect written_entries(from_a("0 START | 0 OB | 0 STOP"))
