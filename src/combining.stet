@@ -2,17 +2,19 @@
 
 import ./matching { Source, are_closest_first, pair_up }
 import ./observation { Mark, Observation }
-import ./stretch { Distance, is_inside_one }
+import ./stretch { Distance, Measure, is_inside_one }
 import ./survey { Pipe, Survey }
 import ./tolerance { Tolerance }
 
 // Why two surveys weren't combined.
-pub table Refusal    | reason: Str {
-  different_pipes    | "the logs name different pipes"
-  not_opposite_ends  | "each log has to start at the manhole that the other heads for"
-  different_units    | "one log is in metres and the other in feet"
-  different_lengths  | "the logs give different lengths for the pipe"
-  negative_tolerance | "a tolerance can't be negative"
+pub table Refusal     | reason: Str {
+  different_pipes     | "the logs name different pipes"
+  not_opposite_ends   | "each log has to start at the manhole that the other heads for"
+  different_units     | "one log is in metres and the other in feet"
+  different_lengths   | "the logs give different lengths for the pipe"
+  negative_tolerance  | "a tolerance can't be negative"
+  length_not_positive | "the pipe's length has to be above 0"
+  stop_beyond_length  | "a camera went farther than the length that was given"
 }
 
 export fn Refusal.message(self) -> Str { @reason }
@@ -61,6 +63,7 @@ export fn combine(first: Survey, second: Survey, limit: Tolerance) -> Combined f
   }
 
   if mismatch(first.pipe, second.pipe) is some(refusal) { fail refusal }
+  if first.pipe.length != second.pipe.length { fail :different_lengths }
   if limit.distance < 0 or limit.hours < 0 { fail :negative_tolerance }
 
   turned = second.reversed()
@@ -71,14 +74,29 @@ export fn combine(first: Survey, second: Survey, limit: Tolerance) -> Combined f
   Combined { survey: Survey.new(first.pipe, seen, observations), sources }
 }
 
+// Combines two surveys as `combine` does, for a pipe of this length, whatever their logs say. Each
+// crew's distances stay as written, from its own manhole. The length is taken on trust, and one
+// that's too short can hide an unseen stretch.
+export fn combine_with_length(
+  first: Survey,
+  second: Survey,
+  limit: Tolerance,
+  length: Measure,
+) -> Combined fails Refusal {
+  if mismatch(first.pipe, second.pipe) is some(refusal) { fail refusal }
+  if length <= 0 { fail :length_not_positive }
+  if not first.fits_in(length) or not second.fits_in(length) { fail :stop_beyond_length }
+  combine(first.with_length(length), second.with_length(length), limit)
+}
+
+// Compares all but the lengths.
 fn mismatch(first: Pipe, second: Pipe) -> Refusal? {
   if first.name != second.name { return :different_pipes }
   if first.start_manhole != second.end_manhole or first.end_manhole != second.start_manhole {
     return :not_opposite_ends
   }
 
-  if first.unit != second.unit { return :different_units }
-  if first.length != second.length { :different_lengths } else { none }
+  if first.unit != second.unit { :different_units } else { none }
 }
 
 fn observation_from(source: Source, first: [Observation], second: [Observation]) -> Observation {

@@ -1,5 +1,8 @@
+import ./condition { sections }
 import ./reading { parse }
-import ./samples { Trip, entries_of, from_a, from_b, log_between, written_entries }
+import ./samples {
+  Place, Trip, distance_at, entries_of, from_a, from_b, log_between, written_entries,
+}
 import ./writing { write }
 
 const usual = Tolerance { distance: 0.3, hours: 1 }
@@ -93,4 +96,99 @@ test "a combined log can be read again" (a: List<Trip>, b: List<Trip>) {
   wide = Tolerance { distance: 5, hours: 4 }
   log = write(combine(from_a(entries_of(a)), from_b(entries_of(b)), wide).survey)
   expect write(parse(log)) == log
+}
+
+// The second crew's log, which says that the pipe is 20.1 m long.
+fn longer_from_b(entries: Str, unit: Str = "m") -> Survey {
+  parse(log_between("B", "A", entries).replace("20 m", "20.1 {unit}"))
+}
+
+fn blocked_crews() -> (Survey, Survey) {
+  first = from_a("0 START | 9 OB | 9 STOP | 9 UNSEEN 20")
+  (first, longer_from_b("0 START | 2 FC 03 | 8 OB | 8 STOP"))
+}
+
+fn blocked_in(length: Measure) -> Text {
+  (first, second) = blocked_crews()
+  whole = combine_with_length(first, second, usual, length).survey
+  expect whole.pipe == Pipe { ..first.pipe, length }
+  written_entries(whole)
+}
+
+test "a length that's given replaces both logs' own" {
+  (first, second) = blocked_crews()
+  expect combine(first, second, usual) fails :different_lengths
+  expect blocked_in(20.4)
+    == "0.0 START | 9.0 OB | 9.0 STOP | 9.0 UNSEEN 12.4 | "
+      + "12.4 START | 12.4 OB | 18.4 FC 09 | 20.4 STOP"
+  expect blocked_in(17) == "0.0 START | 9.0 OB | 15.0 FC 09 | 17.0 STOP"
+  expect blocked_in(9) == "0.0 START | 1.0 OB | 7.0 FC 09 | 9.0 OB | 9.0 STOP"
+}
+
+test "a length that's given replaces one that both logs agree on" {
+  whole = combine_with_length(from_a("0 START | 20 STOP"), from_b(""), usual, 20.5).survey
+  expect sections(whole).map(each => (each.stretch.start, each.stretch.end, each.condition))
+    == [(0, 20, :sound), (20, 20.5, :unseen)]
+}
+
+test "a defect that was open at the STOP merges like any other" {
+  first = from_a("0 START | 6 DS S1 | 9 STOP")
+  second = longer_from_b("0 START | 10.9 DS S1 | 14.1 DS F1 | 15 STOP")
+  whole = combine_with_length(first, second, usual, 20)
+  expect written_entries(whole.survey) == "0.0 START | 5.9 DS S1 | 9.1 DS F1 | 20.0 STOP"
+  expect whole.sources == [Source { first: 0, second: 0 }]
+}
+
+test "a length is refused if it isn't above 0, or a camera went beyond it" {
+  (first, second) = blocked_crews()
+  expect combine_with_length(first, second, usual, 8.999) fails :stop_beyond_length
+  expect combine_with_length(second, first, usual, 8.999) fails :stop_beyond_length
+  expect combine_with_length(first, second, usual, 0) fails :length_not_positive
+  expect combine_with_length(first, second, usual, -0.001) fails :length_not_positive
+  expect combine_with_length(from_a(""), from_b(""), usual, 0) fails :length_not_positive
+
+  // The farthest run has no length, and isn't the last in its log.
+  retried = from_a("15 START | 15 STOP | 0 START | 5 STOP")
+  expect combine_with_length(retried, second, usual, 14.999) fails :stop_beyond_length
+}
+
+test "a length that's given excuses no other mismatch" {
+  (first, second) = blocked_crews()
+  other_pipe = parse(log_between("B", "A", "").replace("P-1", "P-2"))
+  length: Measure = each(20.4, 8.999, 0.0)
+  expect combine_with_length(first, other_pipe, usual, length) fails :different_pipes
+  expect combine_with_length(first, first, usual, length) fails :not_opposite_ends
+  expect combine_with_length(first, longer_from_b("", "ft"), usual, length) fails :different_units
+  expect combine_with_length(
+    first,
+    second,
+    Tolerance { ..usual, hours: -1 },
+    20.4,
+  ) fails :negative_tolerance
+}
+
+test "a length may be as large as its type allows" {
+  (first, second) = blocked_crews()
+  largest = Measure.units(Int.max_value())
+  whole = combine_with_length(first, second, usual, largest).survey
+  expect parse(write(whole)).unseen() == [stretch.Stretch { start: 9, end: largest - 8 }]
+}
+
+// Reads a log with another length in its header. Returns none if the log is then refused.
+fn edited(entries: Str, start: Str, end: Str, length: Measure) -> Survey? {
+  parse(log_between(start, end, entries).replace("20 m", "{length} m")) catch _ { none }
+}
+
+test "giving a length is like editing both logs" (a: List<Trip>, b: List<Trip>, place: Place) {
+  (first, second) = (from_a(entries_of(a)), longer_from_b(entries_of(b)))
+  length = distance_at(place) + Measure.units(each(-1, 0, 200, 20_000))
+  wide = Tolerance { distance: 5, hours: 4 }
+  by_hand = (edited(entries_of(a), "A", "B", length), edited(entries_of(b), "B", "A", length))
+  if by_hand is (some(ours), some(theirs)) {
+    expect combine_with_length(first, second, wide, length) == combine(ours, theirs, wide)
+  } else if length > 0 {
+    expect combine_with_length(first, second, wide, length) fails :stop_beyond_length
+  } else {
+    expect combine_with_length(first, second, wide, length) fails :length_not_positive
+  }
 }

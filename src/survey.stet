@@ -46,6 +46,18 @@ pub fn Survey.new(
 
 pub spec fn Survey.has_seen(self, sliver: Int) -> Bool { is_covered(@seen, sliver) }
 
+// Whether no camera went beyond this length.
+pub fn Survey.fits_in(self, length: Distance) -> Bool { @seen.all(run => run.end <= length) }
+
+// Returns the same log for a pipe of another length. Every distance stays as it was written.
+pub fn Survey.with_length(self, length: Distance) -> Survey {
+  proved require @fits_in(length)
+  claim result.pipe == Pipe { ..@pipe, length }
+  claim result.seen == @seen and result.observations == @observations
+
+  Survey { pipe: Pipe { ..@pipe, length }, seen: @seen, observations: @observations }
+}
+
 // Returns the stretches that no camera reached, in order.
 export fn Survey.unseen(self) -> List<Stretch> {
   // **Unseen.**
