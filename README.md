@@ -33,6 +33,11 @@ ends of a pipe as one log, with any stretch that neither camera reached marked a
     52.5    FC 08-11
     61.5    STOP
 
+Logs that give different lengths are refused, unless you give the pipe's length after the hours, as
+in `300 1 61800` for 61.8 m. That replaces both logs' own. Each crew's distances stay as written,
+from its own manhole. It's refused if it isn't above 0, or if either log has a `STOP` beyond it.
+Otherwise **the given length is taken on trust, and one that's too short can hide an unseen stretch.**
+
 ## Call it from C++
 
 Include [hosts/cpp/sewerlog.hpp](hosts/cpp/sewerlog.hpp), and link as above, with gcc or clang. If a
@@ -49,10 +54,12 @@ std::string combined_log(std::string_view first_log, std::string_view second_log
 }
 ```
 
-Distances, the tolerance's too, are whole thousandths of the logs' unit. A survey also has
-`reversed()`, `pipe()`, `observations()`, `unseen()`, and `sections()`, which gives a map its sound,
-defective and unseen parts. `combined.sources` says which observation of which log each one came
-from, so that you can find its video.
+To give the pipe's length, write `combine(first, second, tolerance, 61'800)`. That and all distances,
+the tolerance's too, are whole thousandths of the logs' unit.
+
+A survey also has `reversed()`, `pipe()`, `observations()`, `unseen()`, and `sections()`, which gives
+a map its sound, defective and unseen parts. `combined.sources` says which observation of which log
+each one came from, so that you can find its video.
 
 ## The log format
 

@@ -49,11 +49,44 @@ END
 printf 'pipe P\nfrom A\nto B\nlength 20 m\n0 START\n9 RF 03\n12 STOP\n' >dist/a.log
 printf 'pipe P\nfrom B\nto A\nlength 20 m\n0 START\n10.7 RF 08\n12 STOP\n' >dist/b.log
 roots_within() {
-  run 0 combine dist/a.log dist/b.log "$1" "$2"
+  run 0 combine dist/a.log dist/b.log "$@"
   grep -c RF dist/output
 }
 
 [ "$(roots_within 300 1) $(roots_within 299 1) $(roots_within 300 0)" = "1 2 2" ]
+[ "$(roots_within 300 1 20000) $(roots_within 299 1 20000) $(roots_within 300 0 20000)" = "1 2 2" ]
+
+# Two blocked crews, who give different lengths. The first never saw where its silt ends.
+printf 'pipe P\nfrom A\nto B\nlength 20 m\n0 START\n6 DS S1\n9 STOP\n9 UNSEEN 20\n' >dist/a.log
+printf 'pipe P\nfrom B\nto A\nlength 20.1 m\n0 START\n2 FC 03\n8 STOP\n' >dist/b.log
+run 0 combine dist/a.log dist/b.log 300 1 20400
+diff dist/output - <<END
+pipe P
+from A
+to B
+length 20.4 m
+
+0.0     START
+6.0     DS S1
+9.0     DS F1
+9.0     STOP
+9.0     UNSEEN 12.4
+12.4    START
+18.4    FC 09
+20.4    STOP
+END
+
+run 1 combine dist/a.log dist/b.log 300 1
+grep -q 'different lengths' dist/output
+run 1 combine dist/a.log dist/b.log 300 1 8999
+grep -q 'a camera went farther' dist/output
+for length in 0 -1; do
+  run 1 combine dist/a.log dist/b.log 300 1 $length
+  grep -q 'has to be above 0' dist/output
+done
+run 1 combine dist/a.log dist/b.log 300 1 20.4
+grep -q 'expected a whole number' dist/output
+run 2 combine dist/a.log dist/b.log 300 1 20400 1
 
 run 1 combine examples/from-104.log examples/from-104.log 300 1
 grep -q 'has to start at the manhole' dist/output
@@ -75,3 +108,14 @@ run 0 reverse dist/long.log
 mv dist/output dist/reversed.log
 run 0 combine dist/reversed.log dist/long.log 300 1
 cmp dist/output dist/reversed.log
+run 0 combine dist/reversed.log dist/long.log 300 1 10001000
+cmp dist/output dist/reversed.log
+
+# One run that leaves 200,000 running defects open.
+awk 'BEGIN {
+  print "pipe P\nfrom A\nto B\nlength 20001 m\n0 START"
+  for (i = 0; i < 200000; i++) printf "%.1f DS S%d\n", i / 10, i
+  print "20000 STOP"
+}' >dist/open.log
+run 0 reverse dist/open.log
+[ "$(grep -c '^1\.0 *DS S' dist/output)" = 200000 ]

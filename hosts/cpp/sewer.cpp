@@ -9,8 +9,9 @@ namespace {
 
 constexpr const char *usage = R"(usage: sewer reverse LOG
        sewer sections LOG
-       sewer combine FIRST SECOND DISTANCE HOURS
-DISTANCE and HOURS are the tolerance. DISTANCE is in thousandths of the logs' unit.
+       sewer combine FIRST SECOND DISTANCE HOURS [LENGTH]
+DISTANCE and HOURS are the tolerance. LENGTH is the pipe's, and replaces both logs' own.
+DISTANCE and LENGTH are in thousandths of the logs' unit.
 )";
 
 sewerlog::Survey load(const std::string &path) {
@@ -64,9 +65,10 @@ int main(int argc, char **argv) try {
     std::cout << load(args[2]).reversed().write();
   } else if (argc == 3 && args[1] == "sections") {
     print_sections(load(args[2]));
-  } else if (argc == 6 && args[1] == "combine") {
+  } else if ((argc == 6 || argc == 7) && args[1] == "combine") {
     sewerlog_Tolerance tolerance{.distance = whole_number(args[4]), .hours = whole_number(args[5])};
-    std::cout << sewerlog::combine(load(args[2]), load(args[3]), tolerance).survey.write();
+    auto length = argc == 7 ? std::optional(whole_number(args[6])) : std::nullopt;
+    std::cout << sewerlog::combine(load(args[2]), load(args[3]), tolerance, length).survey.write();
   } else {
     std::cerr << usage;
     return 2;

@@ -142,7 +142,8 @@ public:
 
 private:
   explicit Survey(sewerlog_Survey handle) : handle_(handle) {}
-  friend Combined combine(const Survey &, const Survey &, sewerlog_Tolerance);
+  friend Combined combine(const Survey &, const Survey &, sewerlog_Tolerance,
+                          std::optional<sewerlog_Decimal3>);
 
   detail::Owned<sewerlog_Survey> handle_;
 };
@@ -152,10 +153,13 @@ struct Combined {
   std::vector<sewerlog_Source> sources; // One for each of the survey's observations.
 };
 
-// Throws Refusal.
-inline Combined combine(const Survey &first, const Survey &second, sewerlog_Tolerance tolerance) {
-  auto result =
-      detail::call(sewerlog_combine, first.handle_.get(), second.handle_.get(), &tolerance);
+// Throws Refusal. A length that's given replaces both logs' own, and is taken on trust.
+inline Combined combine(const Survey &first, const Survey &second, sewerlog_Tolerance tolerance,
+                        std::optional<sewerlog_Decimal3> length = std::nullopt) {
+  const sewerlog_Survey *ours = first.handle_.get(), *theirs = second.handle_.get();
+  auto result = length
+                    ? detail::call(sewerlog_combine_with_length, ours, theirs, &tolerance, *length)
+                    : detail::call(sewerlog_combine, ours, theirs, &tolerance);
   if (result.kind != sewerlog_CombinedOrRefusal_ok) throw Refusal(result.failed);
   Survey survey(result.ok.survey);
   return {std::move(survey), detail::take_list(result.ok.sources)};

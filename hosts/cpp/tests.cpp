@@ -78,6 +78,35 @@ void the_gap_is_unseen() {
   assert(from_a("0 START\n20 STOP").unseen().empty());
 }
 
+void a_given_length_replaces_both() {
+  Survey first = from_a("0 START\n9 OB\n9 STOP");
+  Survey second = Survey::parse("pipe P-1\nfrom B\nto A\nlength 20.1 m\n0 START\n8 OB\n8 STOP");
+  std::string before = first.write() + second.write();
+
+  Survey whole = combine(first, second, usual, 20'400).survey;
+  auto unseen = whole.unseen();
+  assert(whole.pipe().length == 20'400);
+  assert(unseen.size() == 1 && unseen[0].start == 9'000 && unseen[0].end == 12'400);
+
+  auto sources = combine(first, second, usual, 17'300).sources;
+  assert(sources.size() == 2);
+  sources = combine(first, second, usual, 17'000).sources;
+  assert(sources.size() == 1 && sources[0].first.is_some && sources[0].second.is_some);
+
+  auto reason = [&](std::optional<sewerlog_Decimal3> length) {
+    return thrown_by<Refusal>([&] { combine(first, second, usual, length); }).reason;
+  };
+  assert(reason(std::nullopt) == sewerlog_Refusal_different_lengths);
+  assert(reason(8'999) == sewerlog_Refusal_stop_beyond_length);
+  assert(reason(0) == sewerlog_Refusal_length_not_positive);
+  assert(reason(INT64_MIN) == sewerlog_Refusal_length_not_positive);
+  assert(first.write() + second.write() == before);
+}
+
+// A caller may have these in its code, or in its records.
+static_assert(sewerlog_Problem_never_closed == 16 && sewerlog_Problem_bad_line_ending == 19);
+static_assert(sewerlog_Refusal_negative_tolerance == 4);
+
 void bad_input_throws() {
   auto bad = thrown_by<BadLog>([] { from_a("0 START\n21 STOP"); });
   assert(bad.line == 6 && bad.problem == sewerlog_Problem_beyond_pipe);
@@ -94,11 +123,13 @@ void bad_input_throws() {
 void threads_share_surveys() {
   Survey first = from_a("0 START\n9 RF\n12 STOP"), second = from_b("0 START\n11 RF\n12 STOP");
   std::string expected = combine(first, second, usual).survey.write();
+  std::string longer = combine(first, second, usual, 30'000).survey.write();
   std::vector<std::jthread> threads;
   for (int count = 0; count < 4; count++) {
     threads.emplace_back([&] {
       for (int round = 0; round < 500; round++) {
         assert(combine(first, second, usual).survey.write() == expected);
+        assert(combine(first, second, usual, 30'000).survey.write() == longer);
       }
     });
   }
@@ -129,6 +160,7 @@ int main() {
   reversing_mirrors_and_restores();
   merging_follows_the_tolerance();
   the_gap_is_unseen();
+  a_given_length_replaces_both();
   bad_input_throws();
   threads_share_surveys();
   running_out_of_memory_throws();
