@@ -83,6 +83,29 @@ export fn combine_with_length(
   limit: Tolerance,
   length: Measure,
 ) -> Combined fails Refusal {
+  // **Same pipe,** and one that's long enough for both cameras' runs.
+  claim succeeds
+    == (second.pipe == Pipe { ..first.pipe.reversed(), length: second.pipe.length }
+      and length > 0
+      and every run in first.seen + second.seen { run.end <= length }
+      and limit.distance >= 0
+      and limit.hours >= 0)
+  claim if succeeds { result.survey.pipe == Pipe { ..first.pipe, length } }
+
+  // **Unseen.**
+  claim if succeeds {
+    every sliver: Int {
+      result.survey.has_seen(sliver)
+        == (first.has_seen(sliver) or second.has_seen(length.units - 1 - sliver))
+    }
+  }
+
+  // **Merging** and **Nothing lost,** since all that `combine` claims holds of this result too.
+  claim if succeeds {
+    combine(first.with_length(length), second.with_length(length), limit) returns due
+      and result == due
+  }
+
   if mismatch(first.pipe, second.pipe) is some(refusal) { fail refusal }
   if length <= 0 { fail :length_not_positive }
   if not first.fits_in(length) or not second.fits_in(length) { fail :stop_beyond_length }

@@ -222,6 +222,12 @@ fn Run.observations_in(self, seen: Stretch) -> List<Observation> {
 
   var all = @found.map(each => each.observation)
   for _, index in @open {
+    invariant all.size == @found.size and every i, each in @logged {
+      is_done = each.open_number() is some(number) and not _rest.has(number)
+      kept = @found[i].observation
+      all[i] == if is_done { ended_at(kept, Mark { distance: seen.end }) } else { kept }
+    }
+
     all[index] = ended_at(@found[index].observation, Mark { distance: seen.end })
   }
 
