@@ -83,3 +83,76 @@ pub spec fn open_start(entries: [Entry]) -> Distance? {
     :coded(_) | :unseen(_) => open_start(entries[..entries.size - 1])
   }
 }
+
+// Whether one entry is an S, another is the next STOP, and no F between them has that S's number.
+pub spec fn is_left_open(entries: [Entry], opening: Int, stop: Int) -> Bool {
+  0 <= opening < stop < entries.size
+    and entries[stop] is :stop(_)
+    and is_open_before(entries, opening, stop)
+}
+
+spec fn is_open_before(entries: [Entry], opening: Int, end: Int) -> Bool {
+  0 <= opening < end <= entries.size
+    and entries[opening] is :coded(line)
+    and line.marker is some(:opens(number))
+    and every at in opening + 1..end {
+      entries[at] is not :stop(_)
+        and not (entries[at] is :coded(later) and later.marker == :closes(number))
+    }
+}
+
+// Whether a defect runs all the way from each S that's left open to its STOP.
+pub spec fn reach_their_stops(entries: [Entry], kept: [Observation]) -> Bool {
+  every opening in 0..entries.size {
+    every stop in 0..entries.size {
+      if is_left_open(entries, opening, stop) {
+        any each in kept {
+          each.start.distance == entries[opening].distance()
+            and each.end?.distance == entries[stop].distance()
+        }
+      }
+    }
+  }
+}
+
+pub proof fn open_defects_reach_their_stops(entries: [Entry], kept: [Observation]) {
+  require are_kept_as(logged_in(entries), kept)
+  claim reach_their_stops(entries, kept)
+
+  prove every opening in 0..entries.size {
+    every stop in 0..entries.size {
+      if is_left_open(entries, opening, stop) {
+        any each in logged_in(entries) { each.spans(entries[opening], entries[stop]) }
+      }
+    }
+  } by {
+    closed_by_stop(entries, opening, stop)
+  }
+}
+
+spec fn Logged.spans(self, opening: Entry, stop: Entry) -> Bool {
+  opening == :coded(@opening) and stop is :stop(end) and @closing?.mark.distance == end
+}
+
+proof fn closed_by_stop(entries: [Entry], opening: Int, stop: Int) {
+  claim if is_left_open(entries, opening, stop) {
+    any each in logged_in(entries) { each.spans(entries[opening], entries[stop]) }
+  }
+
+  if not is_left_open(entries, opening, stop) { return }
+  before = entries[..entries.size - 1]
+  if stop == before.size {
+    stays_open(before, opening)
+  } else {
+    closed_by_stop(before, opening, stop)
+  }
+}
+
+proof fn stays_open(entries: [Entry], opening: Int) {
+  require is_open_before(entries, opening, entries.size)
+  claim any each in logged_in(entries) {
+    entries[opening] == :coded(each.opening) and each.closing is none
+  }
+
+  if opening < entries.size - 1 { stays_open(entries[..entries.size - 1], opening) }
+}

@@ -14,9 +14,17 @@ export fn parse(log: [u8]) -> Survey fails BadLog {
     content_lines(log) returns all and says(all[header_size(all)..], result)
   }
 
+  // **Open defects.** `sections` shows no pipe as sound where a defect runs.
+  claim if succeeds {
+    content_lines(log) returns all
+      and meaning.reach_their_stops(entries_on(all[header_size(all)..]), result.observations)
+  }
+
   lines = content_lines(log)
   body_start = header_size(lines)
-  read_body(read_header(lines[..body_start]), lines[body_start..])
+  whole = read_body(read_header(lines[..body_start]), lines[body_start..])
+  proof meaning.open_defects_reach_their_stops(entries_on(lines[body_start..]), whole.observations)
+  whole
 }
 
 // Whether each line is an entry, and the survey is just what those entries say.
