@@ -104,7 +104,7 @@ spec fn is_shown(all: [Section], sliver: Int, condition: Condition) -> Bool {
   }
 }
 
-spec fn has_defect(survey: Survey, sliver: Int) -> Bool {
+pub spec fn has_defect(survey: Survey, sliver: Int) -> Bool {
   any each in survey.observations { each.extent().covers(sliver) }
 }
 
