@@ -17,12 +17,7 @@ fn combined(first: Survey, second: Survey, limit: Tolerance, given: Measure?) ->
     }
   }
 
-  length = given else {
-    whole = combine(first, second, limit)
-    proof keeps_running_defects(first, second, limit)
-    return whole.survey
-  }
-
+  length = given else return combine(first, second, limit).survey
   whole = combine_with_length(first, second, limit, length)
   proof keeps_running_defects(first.with_length(length), second.with_length(length), limit)
   whole.survey
@@ -47,14 +42,10 @@ proof fn keeps_running_defects(first: Survey, second: Survey, limit: Tolerance) 
 
     prove every i, each in first.observations {
       any made in whole.survey.observations { keeps(made, each) }
-    } by {
-      prove whole.sources.count(source => source.first == i) == 1
     }
 
     prove every j, each in theirs {
       any made in whole.survey.observations { keeps(made, each) }
-    } by {
-      prove whole.sources.count(source => source.second == j) == 1
     }
   }
 }
