@@ -100,10 +100,16 @@ written, before each is spelled out. They take Stet's own libraries on trust.
 - **Reading.** If a log is accepted, its survey has each observation in it once and no other, and
   each `F` closes its own `S`. Just what's between a `START` and its `STOP` counts as seen, and
   nothing that's marked `UNSEEN` does.
+- **Open defects.** One that's still open at its run's `STOP` is read as if an `F` with no clock
+  position and no remark stood there. No pipe that a running defect covers is in a sound section, of
+  its own survey or of a combined one.
 - **Reversing** a survey twice restores all of it exactly. Reversing it once measures each distance
   from the other end, and mirrors each clock position.
 - **Refusing.** Two surveys are refused exactly when they aren't of one pipe, with one length and
-  unit, from its opposite ends, or the tolerance is negative.
+  unit, from its opposite ends, or the tolerance is negative. If you give a length, theirs may
+  differ, but yours has to be above 0, and no run may end beyond it.
+- **A given length** has the same result as if both surveys had had that length, with their distances
+  as written. So the next three hold with one too, for a pipe of that length.
 - **Merging.** Two observations merge only when their codes agree, their distances and clock
   positions are within the tolerance at both ends, and no unseen stretch lies between them. Two that
   could merge do, unless one of them merged with another that's closer, or as close and earlier in
