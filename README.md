@@ -88,7 +88,7 @@ A clock position is an hour, such as `03`, or a clockwise range, such as `10-02`
   tolerance is your word that the two are one defect.
 - There's no list of codes, so none is checked or turned around, and each counts as a defect. A slip
   such as `CLS1` passes for a code, "bends left" still says so when reversed, and a tap isn't sound.
-- The time to combine grows with the square of how many of one code lie within one tolerance: 20,000
+- The time to combine grows with the square of how many of one code start within one tolerance: 20,000
   at the same spot in each log took 10 s, and 16,000 scattered within one tolerance took 30 s.
   Ordinary logs of 200,000 observations each took 0.6 s.
 
