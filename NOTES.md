@@ -4,17 +4,21 @@
 None.
 
 ## Rules that must always hold
-1. **Reversal.** Reversing a log twice restores every distance and clock position exactly, and
-   reversing it once leaves each defect at the same spot on the pipe's wall.
-2. **Merging.** Two observations merge only when their codes agree and their positions fall within
-   the caller's tolerance, whether or not the caller gives the pipe's length.
+1. **Reversal.** Reversing a log twice restores every distance, clock position and code exactly.
+   Reversing it once leaves each defect at the same spot on the pipe's wall, and changes no grade.
+2. **Merging.** Two observations merge only when their codes agree, once the second log is turned
+   around, and their positions fall within the caller's tolerance, whether or not the caller gives
+   the pipe's length.
 3. **Unseen.** A stretch that neither camera reached, in a pipe of the length that's used, is never
-   shown as sound. It's marked unseen.
+   shown as sound, whatever the list of codes says. It's marked unseen.
 4. **Nothing lost.** Every observation of either crew is in the combined log exactly once, and none
    is made up, whether or not the caller gives the length. A merge keeps both crews' remarks.
 5. **Same pipe.** Two logs are combined only if they're of one pipe, from its opposite ends.
 6. **No hang.** Every call into the library ends.
 7. **Open defects.** No pipe between an open running defect's S and its run's STOP is shown as sound.
+   A feature, which a list of codes grades 0, isn't a defect.
+8. **Grades.** Wherever a survey has a defect, its map shows the highest grade of the defects there,
+   never lower and never higher.
 
 ## Other rules
 - A combined log is measured from the first log's manhole.
@@ -22,7 +26,7 @@ None.
   its own manhole. It's refused if it isn't above 0, or if either log has a STOP beyond it.
 - Each log still has to fit its own length when it's read, even if another is given later.
 - Of several reasons to refuse two surveys, the first of these is given: the pipe's name, its
-  manholes, the unit, the length, the tolerance.
+  manholes, the unit, the length, the tolerance, the lists of codes.
 - An observation merges with at most one other, from the other log. The closest pairs go first, by
   distance, then by clock position, then in the order of the logs.
 - A point never merges with a running defect, nor one with a clock position with one that has none.
@@ -44,3 +48,17 @@ None.
 - A log is refused if a line has another of Unicode's line breaks in it, such as CR, a vertical tab
   or U+2028, which could hide the entry after it. A CR or a form feed at either end is just a space.
 - Writing a log sorts its lines, joins runs that meet, renumbers its markers and drops `#` comments.
+- A list of codes has a log's encoding, line ends, blank lines and comments. Each other line is
+  `CODE GRADE [OPPOSITE]`, with a grade of one digit from 0 to 5. `START`, `STOP` and `UNSEEN` aren't codes.
+- A list is refused at a line of any other form, at a code's second line, or at the first line whose
+  opposite isn't listed, doesn't name it back or has another grade. A code with no opposite is its own.
+- A log that's read with a list is refused at the first line whose code isn't listed.
+- Of several kinds of fault in a log or a list, any may be given.
+- A survey keeps its list, and so do those reversed or combined from it. A written log has no grades.
+- Reversing puts each code's opposite in its place, and leaves remarks as written.
+- Two surveys combine only if their lists have the same codes, grades and opposites, or neither has
+  a list. An empty list is still a list.
+- Features are kept, merged and given sources as defects are, but sections are as if they weren't there.
+- A defective section ends where the highest grade changes. Other sections have no grade.
+- A defect of no length has a section only if it's graded above every longer defect that covers or
+  touches its spot. Several at one spot share one, with their highest grade.
