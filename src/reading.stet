@@ -1,6 +1,7 @@
 // Reads a whole log, and checks that its lines fit together.
 
 import ./entry { Coded, Entry, read_distance }
+import ./line { Line, content_lines }
 import ./meaning { Logged, are_kept_as, is_in_a_run, logged_in, open_start, with_line, with_stop }
 import ./observation { Mark, Observation }
 import ./problem { BadLog, Problem }
@@ -74,37 +75,9 @@ fn read_body(take pipe: Pipe, lines: [Line]) -> Survey fails BadLog {
   whole
 }
 
-data Line { number: Int, text: Str }
-
-// Leaves out blank lines and comments.
-fn content_lines(log: [u8]) -> List<Line> fails BadLog {
-  byte_order_mark = "\u{feff}"
-  var lines = List<Line>()
-  for index, bytes in (log.strip_prefix(byte_order_mark) else log).split('\n').list() {
-    text = bytes.trim().utf8() else fail BadLog { line: index + 1, problem: :not_utf8 }
-
-    // An editor shows a new line there, which would vanish into this one's remark or comment.
-    if text.chars.any(char => is_line_break(char)) {
-      fail BadLog { line: index + 1, problem: :bad_line_ending }
-    }
-
-    if text.is_empty() or text.starts_with("#") { continue }
-    lines.push(Line { number: index + 1, text })
-  }
-
-  lines
-}
-
-// CR, a vertical tab, a form feed, NEL, and the line and paragraph separators.
-fn is_line_break(char: Char) -> Bool {
-  char is '\r' | '\u{b}' | '\u{c}' | '\u{85}' | '\u{2028}' | '\u{2029}'
-}
-
 fn header_size(lines: [Line]) -> Size {
   lines.find_where(line => not line.is_header()) else lines.size
 }
-
-fn Line.is_header(self) -> Bool { @text.get(0) is some(first) and first.is_letter() }
 
 fn read_header(lines: [Line]) -> Pipe fails BadLog {
   var values = Map<Text, Line>()
