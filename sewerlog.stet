@@ -6,6 +6,7 @@ must only panic explicitly
 // So would a loop that never ends.
 must terminate
 
+import ./src/codes
 import ./src/combining
 import ./src/condition
 import ./src/observation { Observation }

@@ -61,11 +61,12 @@ fn read_coded(distance: Distance, code: Str, rest: [Str], remark: Str) -> Coded 
 
 // If "S1" or "CL,S1" could be a code, a mistyped running defect would be read as two points, with
 // sound pipe between them.
-fn is_code(word: Str) -> Bool {
+pub fn is_code(word: Str) -> Bool {
   word.get(0) is some(first)
     and first.is_letter()
     and word.bytes.all(byte => byte.is_letter() or byte.is_digit())
     and Marker.read(word) is none
+    and word is not "START" | "STOP" | "UNSEEN"
 }
 
 fn Marker.read(word: Str) -> Marker? {

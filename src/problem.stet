@@ -1,4 +1,4 @@
-// The ways that a log can be wrong.
+// The ways that a log, or a list of codes, can be wrong.
 
 // No log is refused as never_closed. It's kept so that C++ which names it still compiles, and the
 // cases after it keep their numbers.
@@ -23,14 +23,21 @@ pub table Problem      | message: Str {
   unseen_but_not_a_gap | "this stretch is marked UNSEEN, but isn't part of a gap between runs"
   beyond_pipe          | "this is past the end of the pipe"
   bad_line_ending      | "a line has to end in LF or CR LF, and not in CR alone or any other line break"
+  bad_listing          | "expected a code, its grade, and then its opposite or nothing"
+  not_a_code           | "a code is a letter and then letters or digits, but no marker, START, STOP or UNSEEN"
+  bad_grade            | "expected a grade, which is one digit from 0 to 5"
+  repeated_code        | "this code is listed already"
+  unlisted_opposite    | "this code's opposite isn't listed"
+  one_way_opposite     | "this code's opposite doesn't name it back"
+  unequal_grades       | "this code's opposite has another grade"
 }
 
-// Why a log was refused. Lines are counted from 1.
+// Why a log, or a list of codes, was refused. Lines are counted from 1.
 pub data BadLog { line: Int, problem: Problem }
 
 pub BadLog is Shown {
   fn text(self) -> Text { "line {@line}: {@problem.message}" }
 }
 
-// Returns a sentence for whoever has to mend the log.
+// Returns a sentence for whoever has to mend the file.
 export fn BadLog.message(self) -> Text { "{self}" }

@@ -1,6 +1,7 @@
 // Logs for the other tests.
 
 import ./arc { Arc }
+import ./codes { CodeList, parse_codes }
 import ./observation { Mark, Observation }
 import ./reading { parse }
 import ./stretch { Distance, Measure }
@@ -14,6 +15,12 @@ pub fn log_between(start: Str, end: Str, entries: Str) -> Text {
 
 pub fn from_a(entries: Str) -> Survey { parse(log_between("A", "B", entries)) }
 pub fn from_b(entries: Str) -> Survey { parse(log_between("B", "A", entries)) }
+
+pub const county_list: Str =
+  "DS 1 | CL 2 | FC 3 | OB 5 | JU 4 JD | JD 4 JU | TF 0 | WL 0 | LL 0 LR | LR 0 LL"
+
+// Reads a list whose lines have " | " between them.
+pub fn codes_of(list: Str) -> CodeList { parse_codes(list.replace(" | ", "\n")) }
 
 // Generated surveys have few codes and places, so that their observations often meet.
 pub type Place = Int where 0 <= it <= 8
