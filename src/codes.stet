@@ -20,6 +20,11 @@ pub spec fn Listing.reversed(self) -> Listing {
   Listing { code: @opposite, grade: @grade, opposite: @code }
 }
 
+// Whether a log may have this code. With no list, it may have any.
+pub fn allows(list: CodeList?, code: Str) -> Bool {
+  if list is some(given) { given.listings.has(code) } else { true }
+}
+
 // Reads a list of codes, or says which line is wrong. Any bytes are safe to pass.
 export fn parse_codes(list: [u8]) -> CodeList fails BadLog {
   // The list has what each line says, and nothing else.

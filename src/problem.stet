@@ -30,6 +30,7 @@ pub table Problem      | message: Str {
   unlisted_opposite    | "this code's opposite isn't listed"
   one_way_opposite     | "this code's opposite doesn't name it back"
   unequal_grades       | "this code's opposite has another grade"
+  unlisted_code        | "this code isn't in the list of codes"
 }
 
 // Why a log, or a list of codes, was refused. Lines are counted from 1.

@@ -1,5 +1,6 @@
 // Reads a whole log, and checks that its lines fit together.
 
+import ./codes { CodeList, allows }
 import ./entry { Coded, Entry, read_distance }
 import ./line { Line, content_lines }
 import ./meaning { Logged, are_kept_as, is_in_a_run, logged_in, open_start, with_line, with_stop }
@@ -21,9 +22,30 @@ export fn parse(log: [u8]) -> Survey fails BadLog {
       and meaning.reach_their_stops(entries_on(all[header_size(all)..]), result.observations)
   }
 
+  claim if succeeds { result.codes is none }
+
+  read_log(log, none)
+}
+
+// Reads a log as `parse` does, but refuses a code that isn't listed. The survey has its own copy of
+// the list, and so do those that are reversed or combined from it.
+export fn parse_with_codes(log: [u8], codes: CodeList) -> Survey fails BadLog {
+  // **Nothing lost,** **Unseen** and **Open defects,** whatever the list says.
+  claim if succeeds {
+    content_lines(log) returns all
+      and says(all[header_size(all)..], result)
+      and meaning.reach_their_stops(entries_on(all[header_size(all)..]), result.observations)
+  }
+
+  claim if succeeds { result.codes == codes }
+
+  read_log(log, codes)
+}
+
+fn read_log(log: [u8], take codes: CodeList?) -> Survey fails BadLog {
   lines = content_lines(log)
   body_start = header_size(lines)
-  whole = read_body(read_header(lines[..body_start]), lines[body_start..])
+  whole = read_body(read_header(lines[..body_start]), lines[body_start..], codes)
   proof meaning.open_defects_reach_their_stops(entries_on(lines[body_start..]), whole.observations)
   whole
 }
@@ -45,8 +67,8 @@ spec fn entries_on(lines: [Line]) -> [Entry] {
   if Entry.read(last.text) returns entry { before + [entry] } else { before }
 }
 
-fn read_body(take pipe: Pipe, lines: [Line]) -> Survey fails BadLog {
-  claim if succeeds { says(lines, result) }
+fn read_body(take pipe: Pipe, lines: [Line], take codes: CodeList?) -> Survey fails BadLog {
+  claim if succeeds { says(lines, result) and identical(result.codes, old codes) }
 
   var body = Body { length: pipe.length }
   for at, line in lines {
@@ -64,13 +86,17 @@ fn read_body(take pipe: Pipe, lines: [Line]) -> Survey fails BadLog {
     }
 
     entry = Entry.read(line.text) catch problem { fail BadLog { line: line.number, problem } }
+    if entry is :coded(coded) and not allows(codes, coded.code) {
+      fail BadLog { line: line.number, problem: :unlisted_code }
+    }
+
     body.add(entry, line.number)
   }
 
   // A file that was cut inside a run ends here too, so that run's lost lines can't pass for sound
   // pipe.
   if body.current is some(run) { fail BadLog { line: run.line, problem: :never_stopped } }
-  whole = Survey.new(pipe, body.runs, take body.observations)
+  whole = Survey.new(pipe, body.runs, take body.observations, codes)
   check_unseen(body.marked_unseen, whole.unseen())
   whole
 }

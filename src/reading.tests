@@ -1,5 +1,9 @@
 import ./arc { Arc }
-import ./samples { Place, Trip, distance_at, entries_of, from_a, log_between, observed_on }
+import ./samples {
+  Place, Trip, county_list, distance_at, entries_of, from_a, graded_from_a, log_between,
+  observed_on,
+}
+import ./writing { write }
 
 const elm_street = """
   # Elm Street, second crew
@@ -192,4 +196,36 @@ test "no space or control character hides an entry" {
 
 test "no other character hides an entry, or gets a log refused" (char: Char) {
   expect_nothing_hidden_by(char)
+}
+
+test "each observation has its code's grade, if there's a list" {
+  entries = "0 START | 4 TF 02 | 5 WL S1 | 8 CL 12 | 15 STOP"
+  expect graded_from_a(entries).grades() == [0, 0, 2]
+  expect from_a(entries).grades() == [none, none, none]
+}
+
+test "a list that has all of a log's codes changes nothing that's read" (trips: List<Trip>) {
+  plain = from_a(entries_of(trips))
+  graded = graded_from_a(entries_of(trips), "crack 3 | roots 0")
+  expect graded.pipe == plain.pipe and graded.seen == plain.seen
+  expect graded.observations == plain.observations
+  expect write(graded) == write(plain)
+}
+
+fn refusal_by(list: Str, entries: Str) -> Text {
+  _ = graded_from_a(entries, list) catch bad { return "{bad.line} {bad.problem.name}" }
+  "accepted"
+}
+
+test "a log is refused at the first line whose code isn't listed" {
+  slip = "0 START | 6 CLS1 12 | 9 CLF1 | 20 STOP"
+  expect refusal_by(county_list, slip) == "6 unlisted_code"
+  expect body_refusal(slip) == "accepted"
+  expect refusal_by(county_list, "0 START | 9 cl S1 | 9 CLF1 | 2 RF | 20 STOP") == "7 unlisted_code"
+  expect refusal_by(county_list, "0 START | 6 CL S1 | 9 CK F1 | 20 STOP") == "7 unlisted_code"
+}
+
+test "an empty list allows no code" {
+  expect refusal_by("", "0 START | 20 STOP") == "accepted"
+  expect refusal_by("", "0 START | 6 CL | 20 STOP") == "6 unlisted_code"
 }

@@ -3,7 +3,7 @@
 import ./arc { Arc }
 import ./codes { CodeList, parse_codes }
 import ./observation { Mark, Observation }
-import ./reading { parse }
+import ./reading { parse, parse_with_codes }
 import ./stretch { Distance, Measure }
 import ./survey { Survey }
 import ./writing { write }
@@ -21,6 +21,10 @@ pub const county_list: Str =
 
 // Reads a list whose lines have " | " between them.
 pub fn codes_of(list: Str) -> CodeList { parse_codes(list.replace(" | ", "\n")) }
+
+pub fn graded_from_a(entries: Str, list: Str = county_list) -> Survey {
+  parse_with_codes(log_between("A", "B", entries), codes_of(list))
+}
 
 // Generated surveys have few codes and places, so that their observations often meet.
 pub type Place = Int where 0 <= it <= 8

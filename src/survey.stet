@@ -1,5 +1,6 @@
 // What a log says about a pipe: which parts of it were seen, and what was found there.
 
+import ./codes { CodeList, Grade, allows }
 import ./observation { Observation }
 import ./stretch { Distance, Stretch, are_in_order, are_separate, is_covered, is_inside_one }
 
@@ -24,27 +25,53 @@ pub type Survey {
   pub readonly pipe: Pipe,
   pub readonly seen: List<Stretch>,
   pub readonly observations: List<Observation>,
+
+  // Its own copy, since threads in C++ couldn't use two surveys that shared one.
+  pub readonly codes: CodeList?,
 }
   claim are_separate(@seen)
   claim every stretch in @seen { stretch.end <= @pipe.length }
   claim every each in @observations { is_inside_one(@seen, each.extent()) }
+  claim every each in @observations { allows(@codes, each.code) }
 
 // Makes a survey from the runs of its cameras, which may overlap.
 pub fn Survey.new(
   take pipe: Pipe,
   runs: [Stretch],
   take observations: List<Observation>,
+  take codes: CodeList? = none,
 ) -> Survey {
   proved require every run in runs { run.end <= pipe.length }
   proved require every each in observations { is_inside_one(runs, each.extent()) }
+  proved require every each in observations { allows(codes, each.code) }
   claim result.pipe == old pipe and result.observations == old observations
+  claim identical(result.codes, old codes)
   claim every sliver: Int { result.has_seen(sliver) == is_covered(runs, sliver) }
   claim if are_separate(runs) { result.seen == runs }
 
-  Survey { pipe, seen: stretch.union(runs), observations }
+  Survey { pipe, seen: stretch.union(runs), observations, codes }
 }
 
 pub spec fn Survey.has_seen(self, sliver: Int) -> Bool { is_covered(@seen, sliver) }
+
+// Returns the grade of one of the survey's observations, or none if the survey has no list.
+pub fn Survey.grade_of(self, observation: Observation) -> Grade? {
+  @codes?.listings.get(observation.code)?.grade
+}
+
+// Returns each observation's grade, at the same index. With no list of codes, none has one.
+export fn Survey.grades(self) -> List<Grade?> {
+  claim result.size == @observations.size
+  claim every i, each in @observations {
+    if @codes is some(list) {
+      list.listings.get(each.code) is some(listing) and result[i] == listing.grade
+    } else {
+      result[i] is none
+    }
+  }
+
+  @observations.map(each => @grade_of(each))
+}
 
 // Whether no camera went beyond this length.
 pub fn Survey.fits_in(self, length: Distance) -> Bool { @seen.all(run => run.end <= length) }
@@ -54,8 +81,9 @@ pub fn Survey.with_length(self, length: Distance) -> Survey {
   proved require @fits_in(length)
   claim result.pipe == Pipe { ..@pipe, length }
   claim result.seen == @seen and result.observations == @observations
+  claim identical(result.codes, @codes)
 
-  Survey { pipe: Pipe { ..@pipe, length }, seen: @seen, observations: @observations }
+  Survey { ..self, pipe: Pipe { ..@pipe, length } }
 }
 
 // Returns the stretches that no camera reached, in order.
@@ -89,7 +117,7 @@ export fn Survey.reversed(self) -> Survey {
   // Each observation is still in a seen stretch, which is the reversal of the one that it was in.
   prove every i, each in @seen { seen[seen.size - 1 - i] == each.reversed(@pipe.length) }
   prove every each in @observations { is_inside_one(seen, each.extent().reversed(@pipe.length)) }
-  Survey { pipe: @pipe.reversed(), seen, observations }
+  Survey { pipe: @pipe.reversed(), seen, observations, codes: @codes }
 }
 
 pub proof fn reversing_twice_restores(survey: Survey) {
