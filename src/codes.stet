@@ -25,6 +25,13 @@ pub fn allows(list: CodeList?, code: Str) -> Bool {
   if list is some(given) { given.listings.has(code) } else { true }
 }
 
+// Returns what a camera from the other end would call a code. With no list, that's the same code.
+pub fn opposite_of(list: CodeList?, code: Str) -> Text {
+  proved require allows(list, code)
+
+  if list is some(given) { given.listings[code].opposite } else { code }
+}
+
 // Reads a list of codes, or says which line is wrong. Any bytes are safe to pass.
 export fn parse_codes(list: [u8]) -> CodeList fails BadLog {
   // The list has what each line says, and nothing else.

@@ -1,6 +1,7 @@
-// What a crew records about one defect.
+// What a crew records about one defect or feature.
 
 import ./arc { Arc }
+import ./codes { CodeList, allows, opposite_of }
 import ./stretch { Distance, Stretch }
 
 // A place on the pipe's wall, and what the crew said there. Many codes have no clock position.
@@ -28,11 +29,11 @@ pub fn Observation.extent(self) -> Stretch {
 
 // Returns the observation as a camera from the other end would record it. That camera meets a
 // running defect's end first.
-pub fn Observation.reversed(self, length: Distance) -> Observation {
-  proved require @extent().end <= length
+pub fn Observation.reversed(self, length: Distance, codes: CodeList?) -> Observation {
+  proved require @extent().end <= length, allows(codes, @code)
 
   Observation {
-    code: @code,
+    code: opposite_of(codes, @code),
     start: @last().reversed(length),
     end: if @is_running() { @start.reversed(length) } else { none },
   }
@@ -52,8 +53,14 @@ pub spec fn Mark.faces(self, other: Mark, length: Distance) -> Bool {
 }
 
 // Whether two observations, made from opposite ends of a pipe, are of exactly the same defect.
-pub spec fn Observation.faces(self, other: Observation, length: Distance) -> Bool {
-  @code == other.code
+pub spec fn Observation.faces(
+  self,
+  other: Observation,
+  length: Distance,
+  codes: CodeList?,
+) -> Bool {
+  due = if codes is some(list) { list.listings.get(other.code)?.opposite } else { other.code }
+  due == @code
     and @is_running() == other.is_running()
     and @start.faces(other.last(), length)
     and @last().faces(other.start, length)

@@ -102,17 +102,19 @@ export fn Survey.unseen(self) -> List<Stretch> {
 }
 
 // Returns the survey as if it had been made from the other manhole. Each observation keeps its
-// index.
+// index, and takes its code's opposite if there's a list.
 export fn Survey.reversed(self) -> Survey {
   // **Reversal.** Everything stays at the same spot in the pipe.
   claim result.pipe == @pipe.reversed() and result.observations.size == @observations.size
-  claim every i, each in @observations { result.observations[i].faces(each, @pipe.length) }
+  claim every i, each in @observations { result.observations[i].faces(each, @pipe.length, @codes) }
   claim every sliver: Int {
     result.has_seen(sliver) == @has_seen(@pipe.length.units - 1 - sliver)
   }
 
+  claim identical(result.codes, @codes) and result.grades() == @grades()
+
   seen = @seen.reversed().map(each => each.reversed(@pipe.length))
-  observations = @observations.map(each => each.reversed(@pipe.length))
+  observations = @observations.map(each => each.reversed(@pipe.length, @codes))
 
   // Each observation is still in a seen stretch, which is the reversal of the one that it was in.
   prove every i, each in @seen { seen[seen.size - 1 - i] == each.reversed(@pipe.length) }
