@@ -15,6 +15,7 @@ pub table Refusal     | reason: Str {
   negative_tolerance  | "a tolerance can't be negative"
   length_not_positive | "the pipe's length has to be above 0"
   stop_beyond_length  | "a camera went farther than the length that was given"
+  different_lists     | "the logs weren't read with the same list of codes"
 }
 
 export fn Refusal.message(self) -> Str { @reason }
@@ -23,15 +24,19 @@ export fn Refusal.message(self) -> Str { @reason }
 pub data Combined { survey: Survey, sources: List<Source> }
 
 // Turns the second survey around, and combines it with the first. The result is measured from the
-// first's manhole.
+// first's manhole. Both have to have the same list of codes, or no list.
 export fn combine(first: Survey, second: Survey, limit: Tolerance) -> Combined fails Refusal {
   spec ours = first.observations
   spec theirs = second.reversed().observations
 
   // **Same pipe.**
   claim succeeds
-    == (second.pipe == first.pipe.reversed() and limit.distance >= 0 and limit.hours >= 0)
+    == (second.pipe == first.pipe.reversed()
+      and limit.distance >= 0
+      and limit.hours >= 0
+      and first.codes == second.codes)
   claim if succeeds { result.survey.pipe == first.pipe }
+  claim if succeeds { identical(result.survey.codes, first.codes) }
 
   // **Unseen.** A part of the pipe counts as seen exactly when one of the cameras saw it.
   claim if succeeds {
@@ -65,13 +70,14 @@ export fn combine(first: Survey, second: Survey, limit: Tolerance) -> Combined f
   if mismatch(first.pipe, second.pipe) is some(refusal) { fail refusal }
   if first.pipe.length != second.pipe.length { fail :different_lengths }
   if limit.distance < 0 or limit.hours < 0 { fail :negative_tolerance }
+  if first.codes != second.codes { fail :different_lists }
 
   turned = second.reversed()
   seen = stretch.union(first.seen + turned.seen)
   sources = pair_up(first.observations, turned.observations, seen, limit)
   observations =
     sources.map(source => observation_from(source, first.observations, turned.observations))
-  Combined { survey: Survey.new(first.pipe, seen, observations), sources }
+  Combined { survey: Survey.new(first.pipe, seen, observations, first.codes), sources }
 }
 
 // Combines two surveys as `combine` does, for a pipe of this length, whatever their logs say. Each
@@ -89,7 +95,8 @@ export fn combine_with_length(
       and length > 0
       and every run in first.seen + second.seen { run.end <= length }
       and limit.distance >= 0
-      and limit.hours >= 0)
+      and limit.hours >= 0
+      and first.codes == second.codes)
   claim if succeeds { result.survey.pipe == Pipe { ..first.pipe, length } }
 
   // **Unseen.**

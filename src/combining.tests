@@ -1,7 +1,8 @@
 import ./condition { sections }
 import ./reading { parse }
 import ./samples {
-  Place, Trip, distance_at, entries_of, from_a, from_b, log_between, written_entries,
+  Place, Trip, county_list, distance_at, entries_of, from_a, from_b, graded_from_a, graded_from_b,
+  log_between, written_entries,
 }
 import ./writing { write }
 
@@ -191,4 +192,73 @@ test "giving a length is like editing both logs" (a: List<Trip>, b: List<Trip>, 
   } else {
     expect combine_with_length(first, second, wide, length) fails :length_not_positive
   }
+}
+
+const first_bends: Str = "0 START | 8 LL | 10 LL | 12 STOP"
+const second_bends: Str = "0 START | 10.1 LR | 12 LL | 14 STOP"
+
+// Combines two surveys of the 20 m pipe. A test that calls this runs with and without that length.
+fn either_way(first: Survey, second: Survey) -> Combined {
+  if each(false, true) {
+    combine_with_length(first, second, usual, 20)
+  } else {
+    combine(first, second, usual)
+  }
+}
+
+test "codes are compared once the second log is turned around" {
+  list: Str = each(
+    county_list,
+    "lr 0 ll | ll 0 lr | # features | wl 0 | tf 0 tf | jd 4 ju | ju 4 jd | ob 5 | fc 3 | cl 2 | ds 1",
+  )
+
+  whole = either_way(graded_from_a(first_bends), graded_from_b(second_bends, list))
+  expect written_entries(whole.survey) == "0.0 START | 8.0 LL | 8.0 LR | 10.0 LL | 20.0 STOP"
+  expect whole.survey.observations.map(each => each.code) == ["LL", "LL", "LR"]
+  expect whole.sources == [
+    Source { first: 0, second: none },
+    Source { first: 1, second: 0 },
+    Source { first: none, second: 1 },
+  ]
+
+  expect whole.survey.grades() == [0, 0, 0]
+  expect whole.survey.reversed().observations.map(each => each.code) == ["LR", "LR", "LL"]
+}
+
+test "with no list, no code is turned around" {
+  expect both(first_bends, second_bends) == "0.0 START | 8.0 LL | 9.9 LR | 10.0 LL | 20.0 STOP"
+}
+
+test "surveys with different lists are refused, in either order" {
+  first = graded_from_a(first_bends)
+  second = each(
+    from_b(second_bends),
+    graded_from_b(second_bends, county_list.replace("CL 2", "CL 3")),
+    graded_from_b(second_bends, county_list.replace("JU 4 JD | JD 4 JU", "JU 4 | JD 4")),
+    graded_from_b(second_bends, "{county_list} | RF 2"),
+  )
+
+  expect either_way(first, second) fails :different_lists
+  expect either_way(second, first) fails :different_lists
+}
+
+test "an empty list isn't the same as none" {
+  expect either_way(graded_from_a("", ""), from_b("")) fails :different_lists
+}
+
+test "every other reason comes before different lists" {
+  (first, negative) = (graded_from_a(first_bends), Tolerance { ..usual, hours: -1 })
+  expect combine(first, from_a(""), usual) fails :not_opposite_ends
+  expect combine(first, longer_from_b(""), usual) fails :different_lengths
+  expect combine(first, from_b(""), negative) fails :negative_tolerance
+  expect combine_with_length(first, from_b(""), usual, 0) fails :length_not_positive
+  expect combine_with_length(first, from_b(""), usual, 11) fails :stop_beyond_length
+  expect combine_with_length(first, from_b(""), negative, 20) fails :negative_tolerance
+}
+
+test "features are kept and merged just as defects are" (a: List<Trip>, b: List<Trip>) {
+  (list, wide) = ("crack 3 | roots 0", Tolerance { distance: 5, hours: 4 })
+  graded = combine(graded_from_a(entries_of(a), list), graded_from_b(entries_of(b), list), wide)
+  plain = combine(from_a(entries_of(a)), from_b(entries_of(b)), wide)
+  expect graded.sources == plain.sources and graded.survey.observations == plain.survey.observations
 }

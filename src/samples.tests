@@ -26,6 +26,10 @@ pub fn graded_from_a(entries: Str, list: Str = county_list) -> Survey {
   parse_with_codes(log_between("A", "B", entries), codes_of(list))
 }
 
+pub fn graded_from_b(entries: Str, list: Str = county_list) -> Survey {
+  parse_with_codes(log_between("B", "A", entries), codes_of(list))
+}
+
 // Generated surveys have few codes and places, so that their observations often meet.
 pub type Place = Int where 0 <= it <= 8
 pub type Code = crack | roots

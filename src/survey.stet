@@ -39,7 +39,7 @@ pub fn Survey.new(
   take pipe: Pipe,
   runs: [Stretch],
   take observations: List<Observation>,
-  take codes: CodeList? = none,
+  take codes: CodeList?,
 ) -> Survey {
   proved require every run in runs { run.end <= pipe.length }
   proved require every each in observations { is_inside_one(runs, each.extent()) }

@@ -19,6 +19,7 @@ fn blocked_survey() -> Survey {
         end: mark(15, "04-05", "open"),
       },
     ],
+    codes: none,
   )
 }
 
