@@ -1,7 +1,7 @@
 // Rules that span several of the library's calls.
 
 import ./src/combining { combine, combine_with_length }
-import ./src/condition { has_defect, sections }
+import ./src/condition { has_defect, is_defect, sections }
 import ./src/observation { Observation }
 import ./src/stretch { Measure }
 import ./src/survey { Survey }
@@ -92,8 +92,12 @@ pub fn sound_pipe_has_no_running_defect(
   proof_only(
     every section in shown {
       if section.condition == :sound and section.stretch.covers(sliver) {
-        every each in first.observations { not each.extent().covers(sliver) }
-          and every each in second.observations { not each.extent().covers(length - 1 - sliver) }
+        every each in first.observations {
+          not (is_defect(first, each) and each.extent().covers(sliver))
+        }
+          and every each in second.observations {
+            not (is_defect(second, each) and each.extent().covers(length - 1 - sliver))
+          }
       }
     }
   )

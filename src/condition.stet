@@ -1,14 +1,20 @@
 // Divides a pipe into sound, defective and unseen sections, for a map to color.
 
+import ./codes { Grade }
+import ./grading { Defect, worst_parts }
+import ./observation { Observation }
 import ./stretch { Stretch, are_in_order, is_covered, is_inside_one }
 import ./survey { Survey }
 
 pub type Condition = sound | defective | unseen
 
-pub data Section { stretch: Stretch, condition: Condition }
+// Only a defective section has a grade, and only if its survey has a list of codes.
+pub data Section { stretch: Stretch, condition: Condition, grade: Grade? = none }
 
 // Returns sections that run from one manhole to the other, each starting where the last ended.
-// Defects that overlap share a section, and a lone defect at a point has one of no length.
+// Each length of pipe has the highest grade of its defects, and those of one grade that meet share
+// a section. A defect at a point has one of no length, unless a longer one there is at least as
+// bad. Features are left out.
 export fn sections(survey: Survey) -> List<Section> {
   // **Unseen.** Pipe is sound only where a camera went, and no defect runs.
   claim every sliver in 0..survey.pipe.length.units {
@@ -24,15 +30,19 @@ export fn sections(survey: Survey) -> List<Section> {
   }
 
   // Each defect is on the map and is inside no sound section, even if it's at a single point.
-  claim every each in survey.observations {
-    any section in result {
-      section.condition == :defective and section.stretch.contains(each.extent())
+  claim if survey.codes is none {
+    every each in survey.observations {
+      any section in result {
+        section.condition == :defective and section.stretch.contains(each.extent())
+      }
     }
   }
 
   claim every each in survey.observations {
-    every section in result {
-      section.condition == :defective or section.stretch.is_clear_of(each.extent())
+    if is_defect(survey, each) {
+      every section in result {
+        section.condition == :defective or section.stretch.is_clear_of(each.extent())
+      }
     }
   }
 
@@ -50,46 +60,38 @@ export fn sections(survey: Survey) -> List<Section> {
   }
 
   unseen = survey.unseen()
-  extents = survey.observations.map(each => each.extent())
-  defective = stretch.union(extents)
-  not_sound = stretch.union(unseen + defective)
+  defective = worst_parts(defects_of(survey))
+  not_sound = stretch.union(unseen + defective.map(part => part.extent))
   sound = stretch.gaps(not_sound, survey.pipe.length)
-
-  prove every each in survey.observations { is_inside_one(defective, each.extent()) }
-  prove every gap in unseen { gap.is_clear_of_all(extents) }
-  prove every gap in unseen {
-    every part in defective { gap.is_clear_of(part) }
-  } by {
-    stretch.joining_keeps_clear(extents, part, gap)
-  }
-
-  prove every sliver in 0..survey.pipe.length.units {
-    is_covered(defective, sliver) == has_defect(survey, sliver)
-  }
-
   laid_out(unseen, defective, sound)
 }
 
-// Labels the three kinds of stretch, and puts them in order along the pipe.
-fn laid_out(unseen: [Stretch], defective: [Stretch], sound: [Stretch]) -> List<Section> {
-  proved require are_in_order(unseen), are_in_order(defective), are_in_order(sound)
-  proved require every gap in unseen { gap.is_clear_of_all(defective) }
-  proved require every gap in sound {
-    gap.is_clear_of_all(unseen) and gap.is_clear_of_all(defective)
+fn defects_of(survey: Survey) -> List<Defect> {
+  var defects = List<Defect>()
+  for each in survey.observations {
+    grade = survey.grade_of(each)
+    if grade != 0 { defects.push(Defect { extent: each.extent(), grade }) }
   }
 
+  defects
+}
+
+// Labels the three kinds of stretch, and puts them in order along the pipe.
+fn laid_out(unseen: [Stretch], defective: [Defect], sound: [Stretch]) -> List<Section> {
   claim lists(result, :unseen, unseen)
-  claim lists(result, :defective, defective)
+  claim lists(result, :defective, defective.map(part => part.extent))
   claim lists(result, :sound, sound)
   claim every j in 0..result.size {
     every i in 0..j { result[i].stretch.end <= result[j].stretch.start }
   }
 
-  var all = labeled(unseen, :unseen) + labeled(defective, :defective) + labeled(sound, :sound)
-  prove every j in 0..all.size {
-    every i in 0..j { all[i].stretch.is_clear_of(all[j].stretch) }
-  }
+  graded = defective.map(part => Section {
+    stretch: part.extent,
+    condition: :defective,
+    grade: part.grade,
+  })
 
+  var all = labeled(unseen, :unseen) + graded + labeled(sound, :sound)
   all.sort_by(section => (section.stretch.start, section.stretch.end))
   all
 }
@@ -104,8 +106,11 @@ spec fn is_shown(all: [Section], sliver: Int, condition: Condition) -> Bool {
   }
 }
 
+// With no list, every observation is a defect.
+pub spec fn is_defect(survey: Survey, each: Observation) -> Bool { survey.grade_of(each) != 0 }
+
 pub spec fn has_defect(survey: Survey, sliver: Int) -> Bool {
-  any each in survey.observations { each.extent().covers(sliver) }
+  any each in survey.observations { is_defect(survey, each) and each.extent().covers(sliver) }
 }
 
 // Whether the sections that have some condition are just these parts.

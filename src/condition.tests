@@ -1,7 +1,10 @@
-import ./combining { combine }
+import ./combining { combine, combine_with_length }
 import ./entry { distance_text }
-import ./reading { parse }
-import ./samples { Trip, distance_at, entries_of, from_a, from_b, was_passed }
+import ./reading { parse, parse_with_codes }
+import ./samples {
+  Place, Trip, codes_of, county_list, distance_at, entries_of, from_a, from_b, graded_from_a,
+  graded_from_b, was_passed,
+}
 import ./tolerance { Tolerance }
 import ./writing { write }
 
@@ -72,4 +75,125 @@ test "a written log that's cut short shows nothing more as sound" (trips: List<T
     cut = parse(lines[..kept].join("\n")) catch _ { continue }
     expect sound_parts(cut).all(part => sound.has(part))
   }
+}
+
+// Gives each section's grade, or else its condition, and where it ends.
+fn graded_outline(surveyed: Survey) -> Text {
+  sections(surveyed)
+    .map(each => {
+      name: Text = if each.grade is some(grade) { "{grade}" } else { each.condition.name }
+      "{name} to {each.stretch.end.text().without_trailing_zeros()}"
+    })
+    .join(", ")
+}
+
+test "features aren't on the map, and with no list nothing has a grade" {
+  entries = "0 START | 4 TF 02 | 5 WL S1 | 8 CL 12 | 15 STOP"
+  expect graded_outline(graded_from_a(entries)) == "sound to 8, 2 to 8, sound to 15, unseen to 20"
+  expect graded_outline(from_a(entries))
+    == "sound to 4, defective to 4, sound to 5, defective to 15, unseen to 20"
+}
+
+test "a section ends where the highest grade changes" {
+  entries = "0 START | 2 DS S1 | 4 FC S2 | 5 CL | 6 FC F2 | 6 FC | 8 OB | 8 CL | 10 DS F1 | "
+    + "10 DS S1 | 12 DS F1 | 12 CL | 20 STOP"
+  expect graded_outline(graded_from_a(entries))
+    == "sound to 2, 1 to 4, 3 to 6, 1 to 8, 5 to 8, 1 to 12, 2 to 12, sound to 20"
+}
+
+fn graded(entries: Str) -> Text { graded_outline(graded_from_a(entries)) }
+
+test graded {
+  "0 START | 0 DS S1 | 0 OB | 20 CL | 20 STOP"             => "5 to 0, 1 to 20, 2 to 20"
+  "0 START | 0 DS S1 | 5 OB S2 | 5 OB F2 | 20 STOP"        => "1 to 5, 5 to 5, 1 to 20"
+  "0 START | 0 FC S1 | 5 FC F1 | 5 CL | 5 DS S1 | 20 STOP" => "3 to 5, 1 to 20"
+  "0 START | 0 JU S1 | 5 JU F1 | 5 JD S1 | 20 STOP"        => "4 to 20"
+  "5 START | 5 DS | 5 OB | 5 CL | 5 STOP"                  => "unseen to 5, 5 to 5, unseen to 20"
+  "0 START | 0 WL S1 | 9 TF | 9 STOP"                      => "sound to 9, unseen to 20"
+}
+
+test "bends that both crews saw leave the pipe sound" {
+  first = graded_from_a("0 START | 8 LL | 10 LL | 12 STOP")
+  second = graded_from_b("0 START | 10.1 LR | 12 LL | 14 STOP")
+  whole = combine(first, second, Tolerance { distance: 0.3, hours: 1 }).survey
+  expect graded_outline(whole) == "sound to 20"
+}
+
+test "a combined survey is graded, and so is its log if that's read with the list" {
+  first = graded_from_a("0 START | 6 DS S1 | 9 OB | 9 STOP")
+  second = graded_from_b("0 START | 0 TF | 3 JU | 5 WL S1 | 8 STOP")
+  whole = combine_with_length(first, second, Tolerance { distance: 0.3, hours: 1 }, 20.4).survey
+  expect whole.observations.any(each => each.code == "JD" and each.start.distance == 17.4)
+  expect graded_outline(whole)
+    == "sound to 6, 1 to 9, 5 to 9, unseen to 12.4, sound to 17.4, 4 to 17.4, sound to 20.4"
+  expect sections(parse_with_codes(write(whole), codes_of(county_list))) == sections(whole)
+}
+
+// An observation of any grade, in a run of its own. Its code is G and that grade.
+data Drawn { from: Place, to: Place?, grade: Grade }
+
+fn Drawn.span(self) -> (Place, Place) { (min(@from, @to else @from), max(@from, @to else @from)) }
+
+// Works out the sections a step at a time, from the rules' own words.
+fn slow_sections(drawn: [Drawn], runs: [(Place, Place)]) -> List<Section> {
+  var due = List<Section>()
+  for place in 0..=8 {
+    here = drawn.filter(each => each.grade > 0 and each.span().0 <= place <= each.span().1)
+    longer = here.filter(each => each.span().0 < each.span().1)
+    spot = Stretch { start: distance_at(place), end: distance_at(place) }
+    if here.map(each => each.grade).max() is some(top) and longer.all(each => each.grade < top) {
+      due.push(Section { stretch: spot, condition: :defective, grade: top })
+    }
+
+    if place == 8 { break }
+    grade = here.filter(each => place < each.span().1).map(each => each.grade).max()
+    is_seen = runs.any(run => run.0 <= place < run.1)
+    condition: Condition = if grade is not none {
+      :defective
+    } else if is_seen {
+      :sound
+    } else {
+      :unseen
+    }
+
+    // A run of no length parts two unseen sections, with or without a list.
+    is_parted = not is_seen and runs.has((place, place))
+    if not is_parted
+        and due.last() is some(last)
+        and last.condition == condition
+        and last.grade == grade {
+      due[due.size - 1].stretch = Stretch { start: last.stretch.start, end: distance_at(place + 1) }
+    } else {
+      due.push(Section {
+        stretch: Stretch { ..spot, end: distance_at(place + 1) },
+        condition,
+        grade,
+      })
+    }
+  }
+
+  due
+}
+
+test "the sections match a slow model's" (drawn: List<Drawn>, is_all_seen: Bool) {
+  var entries = List<Text>(), runs = drawn.map(each => each.span())
+  for each in drawn {
+    (start, end) = (distance_at(each.span().0), distance_at(each.span().1))
+    entries.push(
+      "{start} START | {start} G{each.grade} {if each.to is none { "" } else { "S1" }} | {end} STOP"
+    )
+  }
+
+  if is_all_seen {
+    entries.push("0 START | 20 STOP")
+    runs.push((0, 8))
+  }
+
+  log = entries.join(" | ")
+  expect sections(graded_from_a(log, "G0 0 | G1 1 | G2 2 | G3 3 | G4 4 | G5 5"))
+    == slow_sections(drawn, runs)
+
+  // With no list, all are defects alike.
+  alike = slow_sections(drawn.map(each => Drawn { ..each, grade: 1 }), runs)
+  expect sections(from_a(log)) == alike.map(each => Section { ..each, grade: none })
 }

@@ -109,21 +109,22 @@ pub proof fn joining_keeps_clear(stretches: [Stretch], joined: Stretch, gap: Str
   prove not joined.covers(max(joined.start.units, gap.start.units)) or gap.is_clear_of(joined)
 }
 
-// Returns the parts of a pipe that the stretches leave out, in order.
-pub fn gaps(stretches: [Stretch], length: Distance) -> List<Stretch> {
-  proved require are_separate(stretches), every stretch in stretches { stretch.end <= length }
-  claim every gap in result { gap.start < gap.end <= length }
+// Returns the parts of a pipe, from `start` to `end`, that the stretches leave out, in order.
+pub fn gaps(stretches: [Stretch], end: Distance, start: Distance = 0) -> List<Stretch> {
+  proved require are_separate(stretches)
+  proved require every stretch in stretches { start <= stretch.start and stretch.end <= end }
+  claim every gap in result { start <= gap.start < gap.end <= end }
   claim are_in_order(result)
   claim every gap in result { gap.is_clear_of_all(stretches) }
-  claim every sliver in 0..length.units {
+  claim every sliver in start.units..end.units {
     is_covered(result, sliver) == not is_covered(stretches, sliver)
   }
 
-  var found = List<Stretch>(), reached: Distance = 0
+  var found = List<Stretch>(), reached = start
   for at, stretch in stretches {
-    invariant reached == if at == 0 { 0 } else { stretches[at - 1].end }
-    invariant every gap in found { gap.start < gap.end <= reached }
-    invariant every sliver in 0..reached.units {
+    invariant reached == if at == 0 { start } else { stretches[at - 1].end }
+    invariant every gap in found { start <= gap.start < gap.end <= reached }
+    invariant every sliver in start.units..reached.units {
       is_covered(found, sliver) == not is_covered(stretches, sliver)
     }
 
@@ -131,6 +132,26 @@ pub fn gaps(stretches: [Stretch], length: Distance) -> List<Stretch> {
     reached = stretch.end
   }
 
-  if reached < length { found.push(Stretch { start: reached, end: length }) }
+  if reached < end { found.push(Stretch { start: reached, end }) }
   found
+}
+
+// Returns what's left of the stretches once the holes are cut out of them, in order. A hole of no
+// length splits its stretch, and a stretch of no length is kept unless it's a hole too.
+pub fn cut_out(stretches: [Stretch], holes: [Stretch]) -> List<Stretch> {
+  proved require are_separate(stretches), are_separate(holes)
+  proved require every hole in holes { is_inside_one(stretches, hole) }
+
+  var left = List<Stretch>()
+  for stretch in stretches {
+    later = holes[holes.partition_point(hole => hole.start < stretch.start)..]
+    inside = later[..later.partition_point(hole => hole.start <= stretch.end)]
+    if inside.is_empty() {
+      left.push(stretch)
+    } else {
+      left.append(gaps(inside, stretch.end, stretch.start))
+    }
+  }
+
+  left
 }

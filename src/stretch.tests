@@ -17,4 +17,11 @@ test "there can be a gap at either end of the pipe, or all along it" {
   expect gaps([between(0, 9)], 9).is_empty()
 }
 
+test "a hole shortens, splits or removes its stretch, even if either has no length" {
+  stretches = [between(0, 4), between(5, 5), between(6, 6), between(7, 9)]
+  expect cut_out(stretches, []) == stretches
+  expect cut_out(stretches, [between(0, 1), between(2, 2), between(5, 5), between(7, 9)])
+    == [between(1, 2), between(2, 4), between(6, 6)]
+}
+
 expect between(0.1, 0.3).reversed(61.5) == between(61.2, 61.4)
