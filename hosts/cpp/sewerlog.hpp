@@ -9,6 +9,7 @@
 #include <stdexcept>
 #include <string>
 #include <string_view>
+#include <type_traits>
 #include <utility>
 #include <vector>
 
@@ -23,6 +24,8 @@ inline std::string_view view(const sewerlog_Str &text) { return {text.data, text
 
 namespace detail {
 
+inline void drop(sewerlog_CodeList *value) { sewerlog_drop_CodeList(value); }
+inline void drop(sewerlog_IntOrNoneList *value) { sewerlog_drop_IntOrNoneList(value); }
 inline void drop(sewerlog_Pipe *value) { sewerlog_drop_Pipe(value); }
 inline void drop(sewerlog_SectionList *value) { sewerlog_drop_SectionList(value); }
 inline void drop(sewerlog_SourceList *value) { sewerlog_drop_SourceList(value); }
@@ -60,6 +63,10 @@ Result call(Result (*function)(Parameters...), Arguments... arguments) {
   return result;
 }
 
+inline sewerlog_Bytes bytes_of(std::string_view text) {
+  return {reinterpret_cast<const uint8_t *>(text.data()), text.size()};
+}
+
 inline std::string take_text(sewerlog_Text text) {
   Owned owner(text);
   return std::string(view(text));
@@ -78,6 +85,7 @@ inline sewerlog_Survey reversed(const sewerlog_Survey *survey) {
 
 } // namespace detail
 
+// Why a log, or a list of codes, was refused.
 struct BadLog : std::runtime_error {
   explicit BadLog(const sewerlog_BadLog &bad)
       : runtime_error(detail::take_text(detail::call(sewerlog_BadLog_message, &bad))),
@@ -100,6 +108,23 @@ struct Pipe {
   sewerlog_Unit unit;
 };
 
+// The county's list of codes. It never changes, so any number of threads may use one at once.
+class CodeList {
+public:
+  // Throws BadLog.
+  static CodeList parse(std::string_view list) {
+    auto result = detail::call(sewerlog_parse_codes, detail::bytes_of(list));
+    if (result.kind != sewerlog_CodeListOrBadLog_ok) throw BadLog(result.failed);
+    return CodeList(result.ok);
+  }
+
+private:
+  explicit CodeList(sewerlog_CodeList handle) : handle_(handle) {}
+  friend class Survey;
+
+  detail::Owned<sewerlog_CodeList> handle_;
+};
+
 struct Combined;
 
 // A survey never changes, so any number of threads may use one at once.
@@ -107,10 +132,13 @@ class Survey {
 public:
   // Throws BadLog.
   static Survey parse(std::string_view log) {
-    sewerlog_Bytes bytes{reinterpret_cast<const uint8_t *>(log.data()), log.size()};
-    auto result = detail::call(sewerlog_parse, bytes);
-    if (result.kind != sewerlog_SurveyOrBadLog_ok) throw BadLog(result.failed);
-    return Survey(result.ok);
+    return accepted(detail::call(sewerlog_parse, detail::bytes_of(log)));
+  }
+
+  // Also throws BadLog for a code that isn't listed. The survey has its own copy of the list.
+  static Survey parse_with_codes(std::string_view log, const CodeList &codes) {
+    return accepted(
+        detail::call(sewerlog_parse_with_codes, detail::bytes_of(log), codes.handle_.get()));
   }
 
   Pipe pipe() const {
@@ -125,6 +153,11 @@ public:
     return {slice.data, slice.size};
   }
   void observations() const && = delete;
+
+  // One for each observation. With no list of codes, none has a grade.
+  std::vector<sewerlog_IntOrNone> grades() const {
+    return detail::take_list(detail::call(sewerlog_Survey_grades, handle_.get()));
+  }
 
   std::vector<sewerlog_Stretch> unseen() const {
     return detail::take_list(detail::call(sewerlog_Survey_unseen, handle_.get()));
@@ -142,6 +175,11 @@ public:
 
 private:
   explicit Survey(sewerlog_Survey handle) : handle_(handle) {}
+  static Survey accepted(const sewerlog_SurveyOrBadLog &result) {
+    if (result.kind != sewerlog_SurveyOrBadLog_ok) throw BadLog(result.failed);
+    return Survey(result.ok);
+  }
+
   friend Combined combine(const Survey &, const Survey &, sewerlog_Tolerance,
                           std::optional<sewerlog_Decimal3>);
 
@@ -166,5 +204,17 @@ inline Combined combine(const Survey &first, const Survey &second, sewerlog_Tole
 }
 
 } // namespace sewerlog
+
+// `auto [stretch, condition] = section` still compiles, though a section now has a grade too.
+template <> struct std::tuple_size<sewerlog_Section> : std::integral_constant<size_t, 2> {};
+template <size_t index> struct std::tuple_element<index, sewerlog_Section>
+    : std::conditional<index == 0, sewerlog_Stretch, sewerlog_Condition> {};
+
+template <size_t index, class Section>
+  requires std::is_same_v<std::remove_cvref_t<Section>, sewerlog_Section>
+auto &get(Section &&section) {
+  if constexpr (index == 0) return section.stretch;
+  else return section.condition;
+}
 
 #pragma GCC visibility pop

@@ -20,6 +20,21 @@ Survey from_b(const std::string &entries) {
   return Survey::parse("pipe P-1\nfrom B\nto A\nlength 20 m\n" + entries);
 }
 
+constexpr const char *county_list = "DS 1\nOB 5\nTF 0\nJU 4 JD\nJD 4 JU\n";
+
+Survey graded(const std::string &ends, const std::string &entries, const CodeList &codes) {
+  return Survey::parse_with_codes("pipe P-1\n" + ends + "\nlength 20 m\n" + entries, codes);
+}
+
+// The list is gone by the time that these return.
+Survey graded_from_a(const std::string &entries) {
+  return graded("from A\nto B", entries, CodeList::parse(county_list));
+}
+
+Survey graded_from_b(const std::string &entries) {
+  return graded("from B\nto A", entries, CodeList::parse(county_list));
+}
+
 template <class Error> Error thrown_by(auto action) {
   try {
     action();
@@ -103,9 +118,50 @@ void a_given_length_replaces_both() {
   assert(first.write() + second.write() == before);
 }
 
+void a_survey_outlives_its_list() {
+  Survey whole = combine(graded_from_a("0 START\n4 TF\n6 DS S1\n9 STOP"),
+                         graded_from_b("0 START\n3 JU\n8 STOP"), usual)
+                     .survey;
+  assert(view(whole.observations()[2].code) == "JD");
+
+  whole = whole.reversed();
+  auto grades = whole.grades();
+  assert(view(whole.observations()[2].code) == "JU");
+  assert(grades.size() == 3 && grades[0].is_some && grades[1].is_some && grades[2].is_some);
+  assert(grades[0].value == 0 && grades[1].value == 1 && grades[2].value == 4);
+
+  auto sections = whole.sections();
+  assert(sections.size() == 6 && sections[1].grade.is_some && sections[1].grade.value == 4);
+  assert(!sections[0].grade.is_some && !sections[3].grade.is_some);
+}
+
+void without_a_list_nothing_has_a_grade() {
+  Survey survey = from_a("0 START\n0 DS S1\n20 STOP");
+  assert(survey.grades().size() == 1 && !survey.grades()[0].is_some);
+  assert(!survey.sections().at(0).grade.is_some);
+
+  // A caller from before there were grades may take a section apart.
+  for (auto [stretch, condition] : survey.sections()) {
+    assert(stretch.end == 20'000 && condition == sewerlog_Condition_defective);
+  }
+  for (const auto &[stretch, condition] : survey.sections()) {
+    assert(stretch.end == 20'000 && condition == sewerlog_Condition_defective);
+  }
+}
+
+void bad_lists_and_unlisted_codes_throw() {
+  auto twice = thrown_by<BadLog>([] { CodeList::parse("CL 2\ncl 2"); });
+  assert(twice.line == 2 && twice.problem == sewerlog_Problem_repeated_code);
+  CodeList empty = CodeList::parse({});
+  auto slip = thrown_by<BadLog>([&] { graded("from A\nto B", "0 START\n6 CL", empty); });
+  assert(slip.line == 6 && slip.problem == sewerlog_Problem_unlisted_code);
+  auto mixed = thrown_by<Refusal>([] { combine(graded_from_a(""), from_b(""), usual); });
+  assert(mixed.reason == sewerlog_Refusal_different_lists);
+}
+
 // A caller may have these in its code, or in its records.
 static_assert(sewerlog_Problem_never_closed == 16 && sewerlog_Problem_bad_line_ending == 19);
-static_assert(sewerlog_Refusal_negative_tolerance == 4);
+static_assert(sewerlog_Refusal_negative_tolerance == 4 && sewerlog_Refusal_stop_beyond_length == 6);
 
 void bad_input_throws() {
   auto bad = thrown_by<BadLog>([] { from_a("0 START\n21 STOP"); });
@@ -130,6 +186,21 @@ void threads_share_surveys() {
       for (int round = 0; round < 500; round++) {
         assert(combine(first, second, usual).survey.write() == expected);
         assert(combine(first, second, usual, 30'000).survey.write() == longer);
+      }
+    });
+  }
+}
+
+void threads_share_a_list() {
+  CodeList codes = CodeList::parse(county_list);
+  Survey second = graded("from B\nto A", "0 START\n11 JU\n12 STOP", codes);
+  std::vector<std::jthread> threads;
+  for (int count = 0; count < 4; count++) {
+    threads.emplace_back([&] {
+      for (int round = 0; round < 500; round++) {
+        Survey first = graded("from A\nto B", "0 START\n9 JD\n12 STOP", codes);
+        auto grades = combine(first, second, usual).survey.reversed().grades();
+        assert(grades.size() == 1 && grades[0].value == 4);
       }
     });
   }
@@ -161,7 +232,11 @@ int main() {
   merging_follows_the_tolerance();
   the_gap_is_unseen();
   a_given_length_replaces_both();
+  a_survey_outlives_its_list();
+  without_a_list_nothing_has_a_grade();
+  bad_lists_and_unlisted_codes_throw();
   bad_input_throws();
   threads_share_surveys();
+  threads_share_a_list();
   running_out_of_memory_throws();
 }
