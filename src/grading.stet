@@ -12,8 +12,9 @@ const worst_first: [Grade?] = [5, 4, 3, 2, 1, none]
 pub fn worst_parts(defects: [Defect]) -> List<Defect> {
   var parts = List<Defect>(), worse = List<Stretch>()
   for grade in worst_first {
-    extents = defects.filter(each => each.grade == grade).map(each => each.extent)
-    as_bad = stretch.union(extents + worse)
+    var extents = defects.filter(each => each.grade == grade).map(each => each.extent)
+    extents.extend(worse)
+    as_bad = stretch.union(extents)
     parts.append(stretch.cut_out(as_bad, worse).map(extent => Defect { extent, grade }))
     worse = as_bad
   }

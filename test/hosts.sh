@@ -98,6 +98,41 @@ run 1 reverse examples
 grep -q "can't be read" dist/output
 run 2
 
+# The list reaches each command. A defective section's grade is its fourth word.
+codes="--codes examples/codes.txt"
+run 0 $codes sections examples/from-105.log
+diff dist/output - <<END
+0.000 9.000 sound
+9.000 9.000 defective 3
+9.000 22.000 sound
+22.000 31.400 defective 1
+31.400 31.400 defective 5
+31.400 61.500 unseen
+END
+
+printf 'pipe P\nfrom A\nto B\nlength 20 m\n0 START\n8 LL\n10 LL\n12 STOP\n' >dist/a.log
+printf 'pipe P\nfrom B\nto A\nlength 20 m\n0 START\n10.1 LR\n12 LL\n14 STOP\n' >dist/b.log
+bends() {
+  run 0 $codes "$@"
+  awk '/ L[LR]$/ { printf "%s %s, ", $1, $2 }' dist/output
+}
+
+[ "$(bends reverse dist/a.log)" = "10.0 LR, 12.0 LR, " ]
+[ "$(bends combine dist/a.log dist/b.log 300 1)" = "8.0 LL, 8.0 LR, 10.0 LL, " ]
+[ "$(bends combine dist/a.log dist/b.log 300 1 20400)" = "8.0 LL, 8.4 LR, 10.0 LL, " ]
+
+printf 'LL 0\n' >dist/short.txt
+run 1 --codes dist/short.txt combine dist/a.log dist/b.log 300 1
+grep -q "dist/b.log: line 6: this code isn't in the list" dist/output
+printf 'CL 2\ncl 2\n' >dist/twice.txt
+run 1 --codes dist/twice.txt sections dist/a.log
+grep -q 'dist/twice.txt: line 2: this code is listed already' dist/output
+run 1 --codes examples sections dist/a.log
+grep -q "examples: can't be read" dist/output
+run 2 --codes
+run 2 $codes
+run 2 sections dist/a.log $codes
+
 # A log far longer than a crew's, whose 200,000 observations all merge with those of its reversal.
 awk 'BEGIN {
   print "pipe P\nfrom A\nto B\nlength 10001 m\n0 START"
@@ -119,3 +154,19 @@ awk 'BEGIN {
 }' >dist/open.log
 run 0 reverse dist/open.log
 [ "$(grep -c '^1\.0 *DS S' dist/output)" = 200000 ]
+
+# A list of 300,000 codes, and 100,000 open defects that are split by as many worse points.
+awk 'BEGIN { for (i = 0; i < 100000; i++) printf "A%d 1 B%d\nB%d 1 A%d\nC%d 5\n", i, i, i, i, i }' \
+  >dist/many.txt
+awk 'BEGIN {
+  print "pipe P\nfrom A\nto B\nlength 10001 m\n0 START"
+  for (i = 0; i < 100000; i++) printf "%.1f A%d S%d\n%.2f C%d\n", i / 10, i, i, i / 10 + 0.05, i
+  print "10001 STOP"
+}' >dist/many.log
+run 0 --codes dist/many.txt sections dist/many.log
+[ "$(grep -c 'defective 1$' dist/output) $(grep -c 'defective 5$' dist/output)" = "100001 100000" ]
+run 0 --codes dist/many.txt reverse dist/many.log
+mv dist/output dist/reversed.log
+[ "$(grep -c ' B[0-9]* S' dist/reversed.log)" = 100000 ]
+run 0 --codes dist/many.txt combine dist/reversed.log dist/many.log 300 1
+cmp dist/output dist/reversed.log

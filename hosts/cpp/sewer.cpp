@@ -7,25 +7,33 @@
 
 namespace {
 
-constexpr const char *usage = R"(usage: sewer reverse LOG
-       sewer sections LOG
-       sewer combine FIRST SECOND DISTANCE HOURS [LENGTH]
+constexpr const char *usage = R"(usage: sewer [--codes LIST] reverse LOG
+       sewer [--codes LIST] sections LOG
+       sewer [--codes LIST] combine FIRST SECOND DISTANCE HOURS [LENGTH]
+LIST has a line for each code that a log may use: CODE GRADE [OPPOSITE].
 DISTANCE and HOURS are the tolerance. LENGTH is the pipe's, and replaces both logs' own.
 DISTANCE and LENGTH are in thousandths of the logs' unit.
 )";
 
-sewerlog::Survey load(const std::string &path) {
+// Reads a file, and names it in any refusal.
+auto parse_file(const std::string &path, auto parse) {
   std::ifstream file(path, std::ios::binary);
-  std::string log;
+  std::string text;
   char block[65536];
-  while (file.read(block, sizeof block) || file.gcount() > 0) log.append(block, file.gcount());
+  while (file.read(block, sizeof block) || file.gcount() > 0) text.append(block, file.gcount());
   if (!file.eof()) throw std::runtime_error(path + ": can't be read");
 
   try {
-    return sewerlog::Survey::parse(log);
+    return parse(text);
   } catch (const sewerlog::BadLog &bad) {
     throw std::runtime_error(path + ": " + bad.what());
   }
+}
+
+sewerlog::Survey load(const std::string &path, const std::optional<sewerlog::CodeList> &codes) {
+  return parse_file(path, [&](std::string_view log) {
+    return codes ? sewerlog::Survey::parse_with_codes(log, *codes) : sewerlog::Survey::parse(log);
+  });
 }
 
 int64_t whole_number(const std::string &text) {
@@ -53,7 +61,9 @@ const char *name_of(sewerlog_Condition condition) {
 void print_sections(const sewerlog::Survey &survey) {
   for (const auto &section : survey.sections()) {
     std::cout << distance_text(section.stretch.start) << ' ' << distance_text(section.stretch.end)
-              << ' ' << name_of(section.condition) << '\n';
+              << ' ' << name_of(section.condition);
+    if (section.grade.is_some) std::cout << ' ' << section.grade.value;
+    std::cout << '\n';
   }
 }
 
@@ -61,14 +71,21 @@ void print_sections(const sewerlog::Survey &survey) {
 
 int main(int argc, char **argv) try {
   std::vector<std::string> args(argv, argv + argc);
-  if (argc == 3 && args[1] == "reverse") {
-    std::cout << load(args[2]).reversed().write();
-  } else if (argc == 3 && args[1] == "sections") {
-    print_sections(load(args[2]));
-  } else if ((argc == 6 || argc == 7) && args[1] == "combine") {
+  std::optional<sewerlog::CodeList> codes;
+  if (args.size() > 3 && args[1] == "--codes") {
+    codes = parse_file(args[2], sewerlog::CodeList::parse);
+    args.erase(args.begin() + 1, args.begin() + 3);
+  }
+
+  if (args.size() == 3 && args[1] == "reverse") {
+    std::cout << load(args[2], codes).reversed().write();
+  } else if (args.size() == 3 && args[1] == "sections") {
+    print_sections(load(args[2], codes));
+  } else if ((args.size() == 6 || args.size() == 7) && args[1] == "combine") {
     sewerlog_Tolerance tolerance{.distance = whole_number(args[4]), .hours = whole_number(args[5])};
-    auto length = argc == 7 ? std::optional(whole_number(args[6])) : std::nullopt;
-    std::cout << sewerlog::combine(load(args[2]), load(args[3]), tolerance, length).survey.write();
+    auto length = args.size() == 7 ? std::optional(whole_number(args[6])) : std::nullopt;
+    auto whole = sewerlog::combine(load(args[2], codes), load(args[3], codes), tolerance, length);
+    std::cout << whole.survey.write();
   } else {
     std::cerr << usage;
     return 2;
