@@ -4,8 +4,9 @@ import ./entry { is_code }
 import ./line { Line, content_lines }
 import ./problem { BadLog, Problem }
 
-// 1 to 5 is a defect, and 5 is worst. 0 is a feature, such as a tap.
-pub type Grade = Int where 0 <= it <= 5
+// 1 to 5 is a defect, and 5 is worst. 0 is a feature, such as a tap. It's 16 bits so that it fits
+// in a section's padding, and C++ doesn't print it as a character.
+pub type Grade = i16 where 0 <= it <= 5
 
 // The opposite is what a camera from the other end would call the same thing.
 pub data Listing { code: Text, grade: Grade, opposite: Text }

@@ -1,7 +1,7 @@
 // Divides a pipe into sound, defective and unseen sections, for a map to color.
 
 import ./codes { Grade }
-import ./grading { Defect, worst_parts }
+import ./grading { Graded, worst_parts }
 import ./observation { Observation }
 import ./stretch { Stretch, are_in_order, is_covered, is_inside_one }
 import ./survey { Survey }
@@ -60,38 +60,36 @@ export fn sections(survey: Survey) -> List<Section> {
   }
 
   unseen = survey.unseen()
-  defective = worst_parts(defects_of(survey))
-  not_sound = stretch.union(unseen + defective.map(part => part.extent))
+  defective = defective_sections(survey)
+  not_sound = stretch.union(unseen + defective.map(section => section.stretch))
   sound = stretch.gaps(not_sound, survey.pipe.length)
   laid_out(unseen, defective, sound)
 }
 
-fn defects_of(survey: Survey) -> List<Defect> {
-  var defects = List<Defect>()
-  for each in survey.observations {
-    grade = survey.grade_of(each)
-    if grade != 0 { defects.push(Defect { extent: each.extent(), grade }) }
-  }
+fn defective_sections(survey: Survey) -> List<Section> {
+  // With no list all defects are alike, so one pass joins them.
+  list = survey.codes
+    else return labeled(stretch.union(survey.observations.map(each => each.extent())), :defective)
 
-  defects
+  found = survey.observations.map(each => Graded {
+    extent: each.extent(),
+    grade: list.listings[each.code].grade,
+  })
+
+  worst_parts(found)
+    .map(part => Section { stretch: part.extent, condition: :defective, grade: part.grade })
 }
 
-// Labels the three kinds of stretch, and puts them in order along the pipe.
-fn laid_out(unseen: [Stretch], defective: [Defect], sound: [Stretch]) -> List<Section> {
+// Puts the three kinds of stretch in order along the pipe.
+fn laid_out(unseen: [Stretch], defective: [Section], sound: [Stretch]) -> List<Section> {
   claim lists(result, :unseen, unseen)
-  claim lists(result, :defective, defective.map(part => part.extent))
+  claim lists(result, :defective, defective.map(section => section.stretch))
   claim lists(result, :sound, sound)
   claim every j in 0..result.size {
     every i in 0..j { result[i].stretch.end <= result[j].stretch.start }
   }
 
-  graded = defective.map(part => Section {
-    stretch: part.extent,
-    condition: :defective,
-    grade: part.grade,
-  })
-
-  var all = labeled(unseen, :unseen) + graded + labeled(sound, :sound)
+  var all = labeled(unseen, :unseen) + defective + labeled(sound, :sound)
   all.sort_by(section => (section.stretch.start, section.stretch.end))
   all
 }

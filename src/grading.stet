@@ -3,19 +3,19 @@
 import ./codes { Grade }
 import ./stretch { Stretch }
 
-// Where a defect is, and its grade if there's a list of codes.
-pub data Defect { extent: Stretch, grade: Grade? }
+pub data Graded { extent: Stretch, grade: Grade }
 
-const worst_first: [Grade?] = [5, 4, 3, 2, 1, none]
+const worst_first: [Grade] = [5, 4, 3, 2, 1]
 
 // Returns the defects' pipe in parts that don't overlap, each with the highest grade that's there.
-pub fn worst_parts(defects: [Defect]) -> List<Defect> {
-  var parts = List<Defect>(), worse = List<Stretch>()
+// What's graded 0 isn't a defect.
+pub fn worst_parts(found: [Graded]) -> List<Graded> {
+  var parts = List<Graded>(), worse = List<Stretch>()
   for grade in worst_first {
-    var extents = defects.filter(each => each.grade == grade).map(each => each.extent)
+    var extents = found.filter(each => each.grade == grade).map(each => each.extent)
     extents.extend(worse)
     as_bad = stretch.union(extents)
-    parts.append(stretch.cut_out(as_bad, worse).map(extent => Defect { extent, grade }))
+    parts.append(stretch.cut_out(as_bad, worse).map(extent => Graded { extent, grade }))
     worse = as_bad
   }
 

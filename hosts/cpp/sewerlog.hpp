@@ -25,7 +25,7 @@ inline std::string_view view(const sewerlog_Str &text) { return {text.data, text
 namespace detail {
 
 inline void drop(sewerlog_CodeList *value) { sewerlog_drop_CodeList(value); }
-inline void drop(sewerlog_IntOrNoneList *value) { sewerlog_drop_IntOrNoneList(value); }
+inline void drop(sewerlog_I16OrNoneList *value) { sewerlog_drop_I16OrNoneList(value); }
 inline void drop(sewerlog_Pipe *value) { sewerlog_drop_Pipe(value); }
 inline void drop(sewerlog_SectionList *value) { sewerlog_drop_SectionList(value); }
 inline void drop(sewerlog_SourceList *value) { sewerlog_drop_SourceList(value); }
@@ -155,7 +155,7 @@ public:
   void observations() const && = delete;
 
   // One for each observation. With no list of codes, none has a grade.
-  std::vector<sewerlog_IntOrNone> grades() const {
+  std::vector<sewerlog_I16OrNone> grades() const {
     return detail::take_list(detail::call(sewerlog_Survey_grades, handle_.get()));
   }
 
