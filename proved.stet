@@ -41,11 +41,15 @@ proof fn keeps_running_defects(first: Survey, second: Survey, limit: Tolerance) 
     }
 
     prove every i, each in first.observations {
-      any made in whole.survey.observations { keeps(made, each) }
+      any made in whole.survey.observations {
+        keeps(made, each) and whole.survey.grade_of(made) == first.grade_of(each)
+      }
     }
 
     prove every j, each in theirs {
-      any made in whole.survey.observations { keeps(made, each) }
+      any made in whole.survey.observations {
+        keeps(made, each) and whole.survey.grade_of(made) == second.grade_of(second.observations[j])
+      }
     }
   }
 }

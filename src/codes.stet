@@ -44,7 +44,14 @@ export fn parse_codes(list: [u8]) -> CodeList fails BadLog {
 
   lines = content_lines(list)
   var listings = Map<Text, Listing>()
-  for line in lines {
+  for at, line in lines {
+    invariant listings.size == at
+    invariant every i in 0..at {
+      Listing.read(lines[i].text) returns due
+        and listings.value_at(i) == due
+        and listings.key_at(i) == due.code
+    }
+
     listing = Listing.read(line.text) catch problem { fail BadLog { line: line.number, problem } }
     if listings.has(listing.code) { fail BadLog { line: line.number, problem: :repeated_code } }
     listings[listing.code] = listing
@@ -52,6 +59,10 @@ export fn parse_codes(list: [u8]) -> CodeList fails BadLog {
 
   // Each line added one listing, and the map has kept their order.
   for at, line in lines {
+    invariant every i in 0..at {
+      listings.get(listings.value_at(i).opposite) == listings.value_at(i).reversed()
+    }
+
     if listings.value_at(at).problem_with_opposite(listings) is some(problem) {
       fail BadLog { line: line.number, problem }
     }
@@ -78,6 +89,10 @@ fn read_grade(word: Str) -> Grade? {
 }
 
 fn Listing.problem_with_opposite(self, listings: Map<Text, Listing>) -> Problem? {
+  claim if result is none {
+    listings.get(@opposite) is some(other) and other.opposite == @code and other.grade == @grade
+  }
+
   other = listings.get(@opposite) else return :unlisted_opposite
   if other.opposite != @code { return :one_way_opposite }
   if other.grade != @grade { :unequal_grades } else { none }

@@ -67,6 +67,15 @@ export fn combine(first: Survey, second: Survey, limit: Tolerance) -> Combined f
     }
   }
 
+  // **Grades.** Each observation has the grade that it had in its crew's survey.
+  claim if succeeds {
+    every k, source in result.sources {
+      grade = result.survey.grade_of(result.survey.observations[k])
+      (if source.first is some(i) { grade == first.grade_of(first.observations[i]) })
+        and (if source.second is some(j) { grade == second.grade_of(second.observations[j]) })
+    }
+  }
+
   if mismatch(first.pipe, second.pipe) is some(refusal) { fail refusal }
   if first.pipe.length != second.pipe.length { fail :different_lengths }
   if limit.distance < 0 or limit.hours < 0 { fail :negative_tolerance }

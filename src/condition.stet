@@ -29,7 +29,22 @@ export fn sections(survey: Survey) -> List<Section> {
     is_shown(result, sliver, :defective) == has_defect(survey, sliver)
   }
 
-  // Each defect is on the map and is inside no sound section, even if it's at a single point.
+  // **Grades.** A defective section has the highest grade of the defects there, and no other has
+  // one.
+  claim every section in result {
+    if section.condition == :defective {
+      section.shows_the_worst(survey)
+    } else {
+      section.grade is none
+    }
+  }
+
+  // Each defect is on the map and is inside no sound section, even if it's at a single point. With
+  // no list, nothing splits it.
+  claim every each in survey.observations {
+    if is_defect(survey, each) { is_on_the_map(result, each.extent(), survey.grade_of(each)) }
+  }
+
   claim if survey.codes is none {
     every each in survey.observations {
       any section in result {
@@ -63,10 +78,80 @@ export fn sections(survey: Survey) -> List<Section> {
   defective = defective_sections(survey)
   not_sound = stretch.union(unseen + defective.map(section => section.stretch))
   sound = stretch.gaps(not_sound, survey.pipe.length)
+
+  prove every gap in unseen {
+    every each in survey.observations { gap.is_clear_of(each.extent()) }
+  }
+
+  prove every section in defective {
+    every gap in unseen { section.stretch.is_clear_of(gap) }
+  } by {
+    lies_on_defects(section, survey, gap)
+  }
+
+  prove every section in defective { is_inside_one(not_sound, section.stretch) }
+  prove every section in defective { section.stretch.is_clear_of_all(sound) }
+  prove every sliver: Int {
+    is_shown(defective, sliver, :defective) == has_defect(survey, sliver)
+  }
+
+  prove every sliver: Int {
+    is_covered(not_sound, sliver)
+      == (is_covered(unseen, sliver) or is_shown(defective, sliver, :defective))
+  }
+
+  prove every each in survey.observations {
+    every gap in sound {
+      if is_defect(survey, each) { gap.is_clear_of(each.extent()) }
+    }
+  } by {
+    clear_of_what_is_shown(defective, each.extent(), survey.grade_of(each), gap)
+  }
+
   laid_out(unseen, defective, sound)
 }
 
+proof fn clear_of_what_is_shown(all: [Section], extent: Stretch, grade: Grade?, gap: Stretch) {
+  require gap.start < gap.end, is_on_the_map(all, extent, grade)
+  require every section in all { section.stretch.is_clear_of(gap) }
+  claim gap.is_clear_of(extent)
+
+  spec shared = max(gap.start.units, extent.start.units)
+  prove not (gap.covers(shared) and extent.covers(shared))
+}
+
+proof fn lies_on_defects(section: Section, survey: Survey, gap: Stretch) {
+  require gap.start < gap.end, section.shows_the_worst(survey)
+  require every each in survey.observations { gap.is_clear_of(each.extent()) }
+  claim section.stretch.is_clear_of(gap)
+
+  spec shared = max(gap.start.units, section.stretch.start.units)
+  prove not (gap.covers(shared) and section.stretch.covers(shared))
+}
+
 fn defective_sections(survey: Survey) -> List<Section> {
+  claim every section in result {
+    section.condition == :defective and section.shows_the_worst(survey)
+  }
+
+  claim every section in result {
+    any each in survey.observations { section.stretch.end <= each.extent().end }
+  }
+
+  claim every j in 0..result.size {
+    every i in 0..j { result[i].stretch.is_clear_of(result[j].stretch) }
+  }
+
+  claim every each in survey.observations {
+    if is_defect(survey, each) { is_on_the_map(result, each.extent(), survey.grade_of(each)) }
+  }
+
+  claim if survey.codes is none {
+    every each in survey.observations {
+      any section in result { section.stretch.contains(each.extent()) }
+    }
+  }
+
   // With no list all defects are alike, so one pass joins them.
   list = survey.codes
     else return labeled(stretch.union(survey.observations.map(each => each.extent())), :defective)
@@ -76,20 +161,48 @@ fn defective_sections(survey: Survey) -> List<Section> {
     grade: list.listings[each.code].grade,
   })
 
+  prove every i, each in survey.observations {
+    found[i].extent == each.extent() and survey.grade_of(each) == found[i].grade
+  }
+
+  prove every part in worst_parts(found) {
+    part.extent.start == part.extent.end or part.extent.covers(part.extent.end.units - 1)
+  }
+
   worst_parts(found)
     .map(part => Section { stretch: part.extent, condition: :defective, grade: part.grade })
 }
 
-// Puts the three kinds of stretch in order along the pipe.
+// Labels the other two kinds of stretch, and puts all three in order along the pipe.
 fn laid_out(unseen: [Stretch], defective: [Section], sound: [Stretch]) -> List<Section> {
+  proved require are_in_order(unseen), are_in_order(sound)
+  proved require every j in 0..defective.size {
+    every i in 0..j { defective[i].stretch.is_clear_of(defective[j].stretch) }
+  }
+
+  proved require every section in defective {
+    section.condition == :defective
+      and section.stretch.is_clear_of_all(unseen)
+      and section.stretch.is_clear_of_all(sound)
+  }
+
+  proved require every gap in sound { gap.is_clear_of_all(unseen) }
   claim lists(result, :unseen, unseen)
-  claim lists(result, :defective, defective.map(section => section.stretch))
   claim lists(result, :sound, sound)
+  claim every section in defective { result.has(section) }
+  claim every section in result {
+    if section.condition == :defective { defective.has(section) } else { section.grade is none }
+  }
+
   claim every j in 0..result.size {
     every i in 0..j { result[i].stretch.end <= result[j].stretch.start }
   }
 
   var all = labeled(unseen, :unseen) + defective + labeled(sound, :sound)
+  prove every j in 0..all.size {
+    every i in 0..j { all[i].stretch.is_clear_of(all[j].stretch) }
+  }
+
   all.sort_by(section => (section.stretch.start, section.stretch.end))
   all
 }
@@ -109,6 +222,56 @@ pub spec fn is_defect(survey: Survey, each: Observation) -> Bool { survey.grade_
 
 pub spec fn has_defect(survey: Survey, sliver: Int) -> Bool {
   any each in survey.observations { is_defect(survey, each) and each.extent().covers(sliver) }
+}
+
+// With no list, neither is.
+spec fn is_above(grade: Grade?, other: Grade?) -> Bool {
+  grade is some(ours) and other is some(theirs) and ours > theirs
+}
+
+// Whether defects of the section's own grade cover all of it, and nothing worse is inside it.
+spec fn Section.shows_the_worst(self, survey: Survey) -> Bool {
+  @grade != 0
+    and (@grade is none) == (survey.codes is none)
+    and every each in survey.observations {
+      if is_above(survey.grade_of(each), @grade) { each.extent().is_clear_of(@stretch) }
+    }
+    and every sliver: Int {
+      if @stretch.covers(sliver) {
+        any each in survey.observations {
+          survey.grade_of(each) == @grade and each.extent().covers(sliver)
+        }
+      }
+    }
+    and if @stretch.start == @stretch.end { @stands_out(survey) }
+}
+
+// Whether a section of no length has a defect of its own, and is above all else that's at its spot.
+spec fn Section.stands_out(self, survey: Survey) -> Bool {
+  any each in survey.observations {
+    survey.grade_of(each) == @grade and each.extent() == @stretch
+  }
+    and every each in survey.observations {
+      if each.extent().contains(@stretch) {
+        is_above(@grade, survey.grade_of(each))
+          or (survey.grade_of(each) == @grade and each.extent() == @stretch)
+      }
+    }
+}
+
+// Whether all of a defect is in defective sections. If it has no length, one that's as bad reaches
+// it.
+spec fn is_on_the_map(all: [Section], extent: Stretch, grade: Grade?) -> Bool {
+  every sliver: Int {
+    if extent.covers(sliver) { is_shown(all, sliver, :defective) }
+  }
+    and if extent.start == extent.end {
+      any section in all {
+        section.condition == :defective
+          and section.stretch.contains(extent)
+          and not is_above(grade, section.grade)
+      }
+    }
 }
 
 // Whether the sections that have some condition are just these parts.

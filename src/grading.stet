@@ -1,7 +1,7 @@
 // Works out the highest grade at each place where defects overlap.
 
 import ./codes { Grade }
-import ./stretch { Stretch }
+import ./stretch { Stretch, are_separate, is_covered, is_inside_one }
 
 pub data Graded { extent: Stretch, grade: Grade }
 
@@ -10,14 +10,180 @@ const worst_first: [Grade] = [5, 4, 3, 2, 1]
 // Returns the defects' pipe in parts that don't overlap, each with the highest grade that's there.
 // What's graded 0 isn't a defect.
 pub fn worst_parts(found: [Graded]) -> List<Graded> {
+  claim are_apart(result)
+  claim every part in result { part.grade > 0 and part.is_worst_of(found) }
+  claim every each in found {
+    if each.grade > 0 { each.is_shown_by(result) }
+  }
+
   var parts = List<Graded>(), worse = List<Stretch>()
-  for grade in worst_first {
-    var extents = found.filter(each => each.grade == grade).map(each => each.extent)
-    extents.extend(worse)
-    as_bad = stretch.union(extents)
-    parts.append(stretch.cut_out(as_bad, worse).map(extent => Graded { extent, grade }))
+  for at, grade in worst_first {
+    invariant joins(worse, found, 6 - at)
+    invariant are_apart(parts)
+    invariant every sliver: Int {
+      if is_covered(worse, sliver) {
+        any part in parts { part.extent.covers(sliver) }
+      }
+    }
+
+    invariant every each in worse {
+      if each.start == each.end {
+        any part in parts { part.extent == each }
+      }
+    }
+
+    invariant every part in parts { part.grade > 5 - at and is_inside_one(worse, part.extent) }
+    invariant every part in parts { part.is_worst_of(found) }
+    invariant every each in found {
+      if each.grade > 5 - at { each.is_shown_by(parts) }
+    }
+
+    prove grade == 5 - at
+    as_bad = joined_with(worse, found, grade)
+    layer = parts_between(as_bad, worse, found, grade)
+    parts.append(layer)
     worse = as_bad
+    prove every sliver: Int {
+      if is_covered(worse, sliver) {
+        any part in parts { part.extent.covers(sliver) }
+      }
+    }
+
+    prove every each in worse {
+      if each.start == each.end {
+        any part in parts { part.extent == each }
+      }
+    }
+
+    prove every part in parts { part.grade >= grade }
+    prove every each in found {
+      if each.grade == grade { each.is_shown_by(parts) }
+    } by {
+      shown(parts, worse, each)
+    }
   }
 
   parts
+}
+
+fn joined_with(worse: [Stretch], found: [Graded], grade: Grade) -> List<Stretch> {
+  proved require joins(worse, found, grade + 1)
+  claim joins(result, found, grade)
+  claim every each in worse { is_inside_one(result, each) }
+
+  var extents = found.filter(each => each.grade == grade).map(each => each.extent)
+  extents.extend(worse)
+  prove every each in found {
+    if each.grade == grade { extents.has(each.extent) }
+  }
+
+  prove every each in worse { extents.has(each) }
+  prove every extent in extents {
+    worse.has(extent) or any each in found { each.grade == grade and each.extent == extent }
+  }
+
+  stretch.union(extents)
+}
+
+fn parts_between(
+  as_bad: [Stretch],
+  worse: [Stretch],
+  found: [Graded],
+  grade: Grade,
+) -> List<Graded> {
+  proved require joins(worse, found, grade + 1), joins(as_bad, found, grade)
+  proved require every each in worse { is_inside_one(as_bad, each) }
+  claim are_apart(result)
+  claim every part in result {
+    part.grade == grade
+      and is_inside_one(as_bad, part.extent)
+      and part.extent.is_clear_of_all(worse)
+  }
+
+  claim every part in result { part.is_worst_of(found) }
+  claim every sliver: Int {
+    if is_covered(as_bad, sliver) {
+      is_covered(worse, sliver) or any part in result { part.extent.covers(sliver) }
+    }
+  }
+
+  claim every each in as_bad {
+    if each.start == each.end {
+      worse.has(each) or any part in result { part.extent == each }
+    }
+  }
+
+  stretch.cut_out(as_bad, worse).map(extent => Graded { extent, grade })
+}
+
+// Whether the stretches are what's left when all that's graded `lowest` or above is joined.
+spec fn joins(stretches: [Stretch], found: [Graded], lowest: Int) -> Bool {
+  are_separate(stretches)
+    and every each in found {
+      if each.grade >= lowest { is_inside_one(stretches, each.extent) }
+    }
+    and every sliver: Int {
+      if is_covered(stretches, sliver) {
+        any each in found { each.grade >= lowest and each.extent.covers(sliver) }
+      }
+    }
+    and every joined in stretches {
+      any each in found { each.grade >= lowest and each.extent.end == joined.end }
+    }
+}
+
+pub spec fn are_apart(parts: [Graded]) -> Bool {
+  every j in 0..parts.size {
+    every i in 0..j { parts[i].extent.is_clear_of(parts[j].extent) }
+  }
+}
+
+pub spec fn Graded.is_worst_of(self, found: [Graded]) -> Bool {
+  every each in found { each.grade <= @grade or each.extent.is_clear_of(@extent) }
+    and every sliver: Int {
+      if @extent.covers(sliver) {
+        any each in found { each.grade == @grade and each.extent.covers(sliver) }
+      }
+    }
+    and if @extent.start == @extent.end {
+      found.has(self) and every each in found {
+        if each.extent.contains(@extent) { each.grade < @grade or each == self }
+      }
+    }
+}
+
+pub spec fn Graded.is_shown_by(self, parts: [Graded]) -> Bool {
+  every sliver: Int {
+    if @extent.covers(sliver) {
+      any part in parts { part.extent.covers(sliver) }
+    }
+  }
+    and if @extent.start == @extent.end {
+      any part in parts { part.grade >= @grade and part.extent.contains(@extent) }
+    }
+}
+
+proof fn shown(parts: [Graded], stretches: [Stretch], defect: Graded) {
+  require is_inside_one(stretches, defect.extent)
+  require every part in parts { part.grade >= defect.grade }
+  require every sliver: Int {
+    if is_covered(stretches, sliver) {
+      any part in parts { part.extent.covers(sliver) }
+    }
+  }
+
+  require every each in stretches {
+    if each.start == each.end {
+      any part in parts { part.extent == each }
+    }
+  }
+
+  claim defect.is_shown_by(parts)
+
+  if stretches.first_where(each => each.contains(defect.extent)) is some(around)
+      and around.start < around.end {
+    spec beside = min(defect.extent.start.units, around.end.units - 1)
+    prove around.covers(beside) and is_covered(stretches, beside)
+    prove any part in parts { part.extent.covers(beside) }
+  }
 }

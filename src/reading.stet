@@ -85,6 +85,8 @@ fn read_body(take pipe: Pipe, lines: [Line], take codes: CodeList?) -> Survey fa
       }
     }
 
+    invariant every each in body.logged() { allows(codes, each.opening.code) }
+
     entry = Entry.read(line.text) catch problem { fail BadLog { line: line.number, problem } }
     if entry is :coded(coded) and not allows(codes, coded.code) {
       fail BadLog { line: line.number, problem: :unlisted_code }

@@ -141,11 +141,56 @@ pub fn gaps(stretches: [Stretch], end: Distance, start: Distance = 0) -> List<St
 pub fn cut_out(stretches: [Stretch], holes: [Stretch]) -> List<Stretch> {
   proved require are_separate(stretches), are_separate(holes)
   proved require every hole in holes { is_inside_one(stretches, hole) }
+  claim are_in_order(result)
+  claim every part in result {
+    is_inside_one(stretches, part) and part.is_clear_of_all(holes)
+  }
+
+  claim every sliver: Int {
+    if is_covered(stretches, sliver) { is_covered(result, sliver) or is_covered(holes, sliver) }
+  }
+
+  claim every part in result {
+    part.start < part.end or (stretches.has(part) and not is_inside_one(holes, part))
+  }
+
+  claim every stretch in stretches {
+    if stretch.start == stretch.end { result.has(stretch) or holes.has(stretch) }
+  }
 
   var left = List<Stretch>()
-  for stretch in stretches {
+  for at, stretch in stretches {
+    invariant are_in_order(left)
+    invariant every part in left {
+      is_inside_one(stretches[..at], part) and part.is_clear_of_all(holes)
+    }
+
+    invariant every sliver: Int {
+      if is_covered(stretches[..at], sliver) {
+        is_covered(left, sliver) or is_covered(holes, sliver)
+      }
+    }
+
+    invariant every part in left {
+      part.start < part.end or (stretches.has(part) and not is_inside_one(holes, part))
+    }
+
+    invariant every each in stretches[..at] {
+      if each.start == each.end { left.has(each) or holes.has(each) }
+    }
+
+    prove every hole in holes {
+      stretch.contains(hole) or hole.end < stretch.start or stretch.end < hole.start
+    }
+
     later = holes[holes.partition_point(hole => hole.start < stretch.start)..]
     inside = later[..later.partition_point(hole => hole.start <= stretch.end)]
+    prove are_separate(inside)
+    prove every hole in inside { stretch.contains(hole) and holes.has(hole) }
+    prove every hole in holes {
+      if stretch.contains(hole) { inside.has(hole) }
+    }
+
     if inside.is_empty() {
       left.push(stretch)
     } else {
