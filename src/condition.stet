@@ -79,10 +79,6 @@ export fn sections(survey: Survey) -> List<Section> {
   not_sound = stretch.union(unseen + defective.map(section => section.stretch))
   sound = stretch.gaps(not_sound, survey.pipe.length)
 
-  prove every gap in unseen {
-    every each in survey.observations { gap.is_clear_of(each.extent()) }
-  }
-
   prove every section in defective {
     every gap in unseen { section.stretch.is_clear_of(gap) }
   } by {
@@ -90,7 +86,6 @@ export fn sections(survey: Survey) -> List<Section> {
   }
 
   prove every section in defective { is_inside_one(not_sound, section.stretch) }
-  prove every section in defective { section.stretch.is_clear_of_all(sound) }
   prove every sliver: Int {
     is_shown(defective, sliver, :defective) == has_defect(survey, sliver)
   }

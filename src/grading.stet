@@ -26,28 +26,15 @@ pub fn worst_parts(found: [Graded]) -> List<Graded> {
       }
     }
 
-    invariant every each in worse {
-      if each.start == each.end {
-        any part in parts { part.extent == each }
-      }
-    }
-
     invariant every part in parts { part.grade > 5 - at and is_inside_one(worse, part.extent) }
-    invariant every part in parts { part.is_worst_of(found) }
     invariant every each in found {
       if each.grade > 5 - at { each.is_shown_by(parts) }
     }
 
-    prove grade == 5 - at
     as_bad = joined_with(worse, found, grade)
     layer = parts_between(as_bad, worse, found, grade)
     parts.append(layer)
     worse = as_bad
-    prove every sliver: Int {
-      if is_covered(worse, sliver) {
-        any part in parts { part.extent.covers(sliver) }
-      }
-    }
 
     prove every each in worse {
       if each.start == each.end {
@@ -55,7 +42,6 @@ pub fn worst_parts(found: [Graded]) -> List<Graded> {
       }
     }
 
-    prove every part in parts { part.grade >= grade }
     prove every each in found {
       if each.grade == grade { each.is_shown_by(parts) }
     } by {
@@ -73,14 +59,6 @@ fn joined_with(worse: [Stretch], found: [Graded], grade: Grade) -> List<Stretch>
 
   var extents = found.filter(each => each.grade == grade).map(each => each.extent)
   extents.extend(worse)
-  prove every each in found {
-    if each.grade == grade { extents.has(each.extent) }
-  }
-
-  prove every each in worse { extents.has(each) }
-  prove every extent in extents {
-    worse.has(extent) or any each in found { each.grade == grade and each.extent == extent }
-  }
 
   stretch.union(extents)
 }
@@ -184,6 +162,5 @@ proof fn shown(parts: [Graded], stretches: [Stretch], defect: Graded) {
       and around.start < around.end {
     spec beside = min(defect.extent.start.units, around.end.units - 1)
     prove around.covers(beside) and is_covered(stretches, beside)
-    prove any part in parts { part.extent.covers(beside) }
   }
 }

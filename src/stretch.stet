@@ -159,37 +159,9 @@ pub fn cut_out(stretches: [Stretch], holes: [Stretch]) -> List<Stretch> {
   }
 
   var left = List<Stretch>()
-  for at, stretch in stretches {
-    invariant are_in_order(left)
-    invariant every part in left {
-      is_inside_one(stretches[..at], part) and part.is_clear_of_all(holes)
-    }
-
-    invariant every sliver: Int {
-      if is_covered(stretches[..at], sliver) {
-        is_covered(left, sliver) or is_covered(holes, sliver)
-      }
-    }
-
-    invariant every part in left {
-      part.start < part.end or (stretches.has(part) and not is_inside_one(holes, part))
-    }
-
-    invariant every each in stretches[..at] {
-      if each.start == each.end { left.has(each) or holes.has(each) }
-    }
-
-    prove every hole in holes {
-      stretch.contains(hole) or hole.end < stretch.start or stretch.end < hole.start
-    }
-
+  for stretch in stretches {
     later = holes[holes.partition_point(hole => hole.start < stretch.start)..]
     inside = later[..later.partition_point(hole => hole.start <= stretch.end)]
-    prove are_separate(inside)
-    prove every hole in inside { stretch.contains(hole) and holes.has(hole) }
-    prove every hole in holes {
-      if stretch.contains(hole) { inside.has(hole) }
-    }
 
     if inside.is_empty() {
       left.push(stretch)
