@@ -106,6 +106,7 @@ export fn sections(survey: Survey) -> List<Section> {
   laid_out(unseen, defective, sound)
 }
 
+// A gap that no section reaches into has none of a defect that's on the map.
 proof fn clear_of_what_is_shown(all: [Section], extent: Stretch, grade: Grade?, gap: Stretch) {
   require gap.start < gap.end, is_on_the_map(all, extent, grade)
   require every section in all { section.stretch.is_clear_of(gap) }
@@ -115,6 +116,7 @@ proof fn clear_of_what_is_shown(all: [Section], extent: Stretch, grade: Grade?, 
   prove not (gap.covers(shared) and extent.covers(shared))
 }
 
+// A defective section reaches into no gap that's clear of all the observations.
 proof fn lies_on_defects(section: Section, survey: Survey, gap: Stretch) {
   require gap.start < gap.end, section.shows_the_worst(survey)
   require every each in survey.observations { gap.is_clear_of(each.extent()) }
@@ -124,6 +126,7 @@ proof fn lies_on_defects(section: Section, survey: Survey, gap: Stretch) {
   prove not (gap.covers(shared) and section.stretch.covers(shared))
 }
 
+// Returns just the defective sections, in any order.
 fn defective_sections(survey: Survey) -> List<Section> {
   claim every section in result {
     section.condition == :defective and section.shows_the_worst(survey)
@@ -219,7 +222,7 @@ pub spec fn has_defect(survey: Survey, sliver: Int) -> Bool {
   any each in survey.observations { is_defect(survey, each) and each.extent().covers(sliver) }
 }
 
-// With no list, neither is.
+// With no list there are no grades, and no defect is above another.
 spec fn is_above(grade: Grade?, other: Grade?) -> Bool {
   grade is some(ours) and other is some(theirs) and ours > theirs
 }

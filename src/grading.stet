@@ -3,6 +3,7 @@
 import ./codes { Grade }
 import ./stretch { Stretch, are_separate, is_covered, is_inside_one }
 
+// A stretch of pipe with a grade: an observation's, or the highest of several.
 pub data Graded { extent: Stretch, grade: Grade }
 
 const worst_first: [Grade] = [5, 4, 3, 2, 1]
@@ -16,6 +17,7 @@ pub fn worst_parts(found: [Graded]) -> List<Graded> {
     if each.grade > 0 { each.is_shown_by(result) }
   }
 
+  // Each grade gets what's at least that bad, less what's worse.
   var parts = List<Graded>(), worse = List<Stretch>()
   for at, grade in worst_first {
     invariant joins(worse, found, 6 - at)
@@ -52,6 +54,7 @@ pub fn worst_parts(found: [Graded]) -> List<Graded> {
   parts
 }
 
+// Joins the defects of one grade with the stretches of all that are worse.
 fn joined_with(worse: [Stretch], found: [Graded], grade: Grade) -> List<Stretch> {
   proved require joins(worse, found, grade + 1)
   claim joins(result, found, grade)
@@ -59,10 +62,10 @@ fn joined_with(worse: [Stretch], found: [Graded], grade: Grade) -> List<Stretch>
 
   var extents = found.filter(each => each.grade == grade).map(each => each.extent)
   extents.extend(worse)
-
   stretch.union(extents)
 }
 
+// Returns the parts whose highest grade is exactly this one.
 fn parts_between(
   as_bad: [Stretch],
   worse: [Stretch],
@@ -94,7 +97,7 @@ fn parts_between(
   stretch.cut_out(as_bad, worse).map(extent => Graded { extent, grade })
 }
 
-// Whether the stretches are what's left when all that's graded `lowest` or above is joined.
+// Whether the stretches are the union of all that's graded `lowest` or above.
 spec fn joins(stretches: [Stretch], found: [Graded], lowest: Int) -> Bool {
   are_separate(stretches)
     and every each in found {
@@ -116,6 +119,8 @@ pub spec fn are_apart(parts: [Graded]) -> Bool {
   }
 }
 
+// Whether defects of a part's own grade cover all of it, and nothing worse is inside it. One of no
+// length is a defect itself, and is above all else at its spot.
 pub spec fn Graded.is_worst_of(self, found: [Graded]) -> Bool {
   every each in found { each.grade <= @grade or each.extent.is_clear_of(@extent) }
     and every sliver: Int {
@@ -130,6 +135,7 @@ pub spec fn Graded.is_worst_of(self, found: [Graded]) -> Bool {
     }
 }
 
+// Whether the parts cover a defect. If it has no length, one that's as bad reaches it.
 pub spec fn Graded.is_shown_by(self, parts: [Graded]) -> Bool {
   every sliver: Int {
     if @extent.covers(sliver) {
@@ -141,6 +147,7 @@ pub spec fn Graded.is_shown_by(self, parts: [Graded]) -> Bool {
     }
 }
 
+// A defect of no length in a longer stretch is reached by the part that has the sliver beside it.
 proof fn shown(parts: [Graded], stretches: [Stretch], defect: Graded) {
   require is_inside_one(stretches, defect.extent)
   require every part in parts { part.grade >= defect.grade }

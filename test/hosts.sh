@@ -121,6 +121,11 @@ bends() {
 [ "$(bends combine dist/a.log dist/b.log 300 1)" = "8.0 LL, 8.0 LR, 10.0 LL, " ]
 [ "$(bends combine dist/a.log dist/b.log 300 1 20400)" = "8.0 LL, 8.4 LR, 10.0 LL, " ]
 
+printf '%s\n' 'pipe P' 'from A' 'to B' 'length 20 m' '0 START' '2 DS S1' '4 FC S2' '5 CL' '6 FC F2' \
+  '6 FC' '8 OB' '8 CL' '10 DS F1' '10 DS S1' '12 DS F1' '12 CL' '20 STOP' >dist/silted.log
+run 0 $codes sections dist/silted.log
+[ "$(sed -n 2p dist/output)" = "2.000 4.000 defective 1" ]
+
 printf 'LL 0\n' >dist/short.txt
 run 1 --codes dist/short.txt combine dist/a.log dist/b.log 300 1
 grep -q "dist/b.log: line 6: this code isn't in the list" dist/output
