@@ -38,6 +38,41 @@ in `300 1 61800` for 61.8 m. That replaces both logs' own. Each crew's distances
 from its own manhole. It's refused if it isn't above 0, or if either log has a `STOP` beyond it.
 Otherwise **the given length is taken on trust, and one that's too short can hide an unseen stretch.**
 
+## Grade the pipe by a list of codes
+
+With no list, every code is a defect, and all defects look alike. A list such as
+[examples/codes.txt](examples/codes.txt) has a line of `CODE GRADE [OPPOSITE]` for each code:
+
+    # Silt, a fracture, a blockage, a tap and two bends.
+    DS 1
+    FC 3
+    OB 5
+    TF 0
+    LL 0 LR
+    LR 0 LL
+
+A grade of 1 to 5 is a defect, and 5 is worst. 0 is a feature, which stays in the log but leaves the
+pipe sound. The opposite is what a camera from the other end would call the same thing. It has to be
+listed too, with the same grade, and name this code back. A list has a log's encoding, line ends,
+blank lines and comments, and its codes may be in either case.
+
+Put `--codes LIST` before any command. A defective section's grade is its fourth word:
+
+    $ out/sewer --codes examples/codes.txt sections examples/from-105.log
+    0.000 9.000 sound
+    9.000 9.000 defective 3
+    9.000 22.000 sound
+    22.000 31.400 defective 1
+    31.400 31.400 defective 5
+    31.400 61.500 unseen
+
+- A log with a code that isn't listed is refused, which catches a slip such as `CLS1`.
+- Reversing puts each code's opposite in its place, and leaves remarks as written. So in combining,
+  the first crew's `LL` may merge with the second's `LR`, and never with its `LL`.
+- Each length of pipe has the highest grade of the defects that cover it. A defect of no length gets
+  a section only if it's graded above every longer defect that covers or touches its spot.
+- A written log doesn't hold the list or any grade, so give the list again when you read it.
+
 ## Call it from C++
 
 Include [hosts/cpp/sewerlog.hpp](hosts/cpp/sewerlog.hpp), and link as above, with gcc or clang. If a
@@ -60,6 +95,20 @@ the tolerance's too, are whole thousandths of the logs' unit.
 A survey also has `reversed()`, `pipe()`, `observations()`, `unseen()`, and `sections()`, which gives
 a map its sound, defective and unseen parts. `combined.sources` says which observation of which log
 each one came from, so that you can find its video.
+
+To grade a survey, read the list once, and give it with each log:
+
+```cpp
+auto codes = sewerlog::CodeList::parse(list); // Throws BadLog too, with the list's line.
+auto survey = sewerlog::Survey::parse_with_codes(log, codes);
+for (const auto &section : survey.sections()) {
+  if (section.grade.is_some) paint(section.stretch, section.grade.value);
+}
+```
+
+`grades()` has each observation's grade, in the order of `observations()`. A survey has its own copy
+of the list, and so do those reversed or combined from it, so you may let the list go. Two surveys
+are refused unless their lists have the same codes, grades and opposites, or neither has a list.
 
 ## The log format
 
@@ -86,41 +135,51 @@ A clock position is an hour, such as `03`, or a clockwise range, such as `10-02`
   can't be told from a whole one. If a lost run overlapped a kept one, its defects show as sound.
 - A merged point is at the first crew's position, so the second crew's spot may show as sound. The
   tolerance is your word that the two are one defect.
-- There's no list of codes, so none is checked or turned around, and each counts as a defect. A slip
-  such as `CLS1` passes for a code, "bends left" still says so when reversed, and a tap isn't sound.
+- Without a list, no code is checked or turned around, and each counts as a defect. A slip such as
+  `CLS1` passes for a code, "bends left" still says so when reversed, and a tap isn't sound.
+- A list is taken on trust. A defect that it grades 0 shows as sound.
 - The time to combine grows with the square of how many of one code start within one tolerance: 20,000
   at the same spot in each log took 10 s, and 16,000 scattered within one tolerance took 30 s.
   Ordinary logs of 200,000 observations each took 0.6 s.
 
 ## What's proved
 
-The proofs start at a log's entries, once each line has been read, and stop at the entries that are
+The proofs start at a log's or a list's entries, once each line has been read, and stop at the entries that are
 written, before each is spelled out. They take Stet's own libraries on trust.
 
 - **Reading.** If a log is accepted, its survey has each observation in it once and no other, and
   each `F` closes its own `S`. Just what's between a `START` and its `STOP` counts as seen, and
   nothing that's marked `UNSEEN` does.
+- **The list.** If one is accepted, it has what each line says and no other code, and each code's
+  opposite names it back with the same grade. Every code in a survey is in its list, if it has one,
+  and `grades()` gives the listed grades. Below, what's graded 0 isn't a defect.
 - **Open defects.** One that's still open at its run's `STOP` is read as if an `F` with no clock
   position and no remark stood there. No pipe that a running defect covers is in a sound section, of
   its own survey or of a combined one.
-- **Reversing** a survey twice restores all of it exactly. Reversing it once measures each distance
-  from the other end, and mirrors each clock position.
+- **Reversing** a survey twice restores all of it exactly, codes included. Reversing it once measures
+  each distance from the other end, mirrors each clock position, puts each code's listed opposite in
+  its place, and changes no grade.
 - **Refusing.** Two surveys are refused exactly when they aren't of one pipe, with one length and
-  unit, from its opposite ends, or the tolerance is negative. If you give a length, theirs may
-  differ, but yours has to be above 0, and no run may end beyond it.
+  unit, from its opposite ends, or their lists differ, or the tolerance is negative. If you give a
+  length, theirs may differ, but yours has to be above 0, and no run may end beyond it.
 - **A given length** has the same result as if both surveys had had that length, with their distances
   as written. So the next three hold with one too, for a pipe of that length.
-- **Merging.** Two observations merge only when their codes agree, their distances and clock
-  positions are within the tolerance at both ends, and no unseen stretch lies between them. Two that
-  could merge do, unless one of them merged with another that's closer, or as close and earlier in
-  its log.
+- **Merging.** Two observations merge only when, with the second turned around, their codes agree,
+  their distances and clock positions are within the tolerance at both ends, and no unseen stretch
+  lies between them. Two that could merge do, unless one of them merged with another that's closer,
+  or as close and earlier in its log.
 - **Nothing lost.** Each observation of either survey is in the combined one exactly once, alone or
-  merged, and none is made up. A merged one has both crews' remarks, at each end, but only the first
-  crew's position, except that a running defect takes the outer distance at each end.
-- **Unseen.** No part of the pipe that neither camera reached is in a sound section. `unseen()`, the
-  unseen sections and the `UNSEEN` entries that are written each cover exactly those parts.
-- **Sections** run in order from one manhole to the other, with no gap or overlap. Each defect is in
-  a defective section and inside no sound one, even if it's at a single point.
+  merged, with its grade, and none is made up. A merged one has both crews' remarks, at each end, but
+  only the first crew's position, except that a running one takes the outer distance at each end.
+- **Unseen.** No part of the pipe that neither camera reached is in a sound section, whatever the
+  list says. `unseen()`, the unseen sections and the `UNSEEN` entries that are written each cover
+  exactly those parts.
+- **Sections** run in order from one manhole to the other, with no gap or overlap. All of each defect
+  is in defective sections, and none of it is inside a sound one, even if it's at a single point.
+- **Grades.** Defects of a defective section's own grade cover all of it, and no worse one is inside
+  it. A defect of no length is reached by a section that's at least as bad. A section of no length
+  is graded above every longer defect that covers or touches its spot. Sound and unseen sections have
+  no grade, and nothing has one without a list.
 - **Writing.** Entries are in order of distance. Each stretch that was seen has one `START` and one
   `STOP`, with just its own observations between them. Each observation is written once and no other
   is, and each running defect has a number of its own, with its `S` before its `F`.
@@ -129,11 +188,12 @@ written, before each is spelled out. They take Stet's own libraries on trust.
 
 ## What's only tested
 
-- Splitting a log into lines, and skipping its comments.
+- Splitting a log or a list into lines, and skipping its comments.
 - Reading and writing the header, and the words of one entry: its distance, code, marker, clock
-  position and remark.
-- That a good log is accepted, a written one among them, and which line and problem a bad one is
-  refused with.
+  position and remark. Reading the words of a list's line.
+- That a good log or list is accepted, a written log among them, and which line and problem a bad
+  one is refused with.
+- That defects of one grade that meet share a section, and that a feature splits none.
 - Which reason is given when two surveys are refused.
 - The C++ wrapper and caller, by test/hosts.sh, and the calls behind `pipe()` and `observations()`.
 
