@@ -1,7 +1,9 @@
 # Notes
 
 ## Open questions
-None.
+- **Should a reach join two defects that have unseen pipe between them?** The ticket's words would
+  make that pipe defective, but rule 3 says that it's marked unseen. Rule 3 is kept: the two stay
+  apart, and so does any sound pipe between them. The county may still want to line them as one job.
 
 ## Rules that must always hold
 1. **Reversal.** Reversing a log twice restores every distance, clock position and code exactly.
@@ -10,7 +12,7 @@ None.
    around, and their positions fall within the caller's tolerance, whether or not the caller gives
    the pipe's length.
 3. **Unseen.** A stretch that neither camera reached, in a pipe of the length that's used, is never
-   shown as sound, whatever the list of codes says. It's marked unseen.
+   shown as sound, whatever the list of codes says. It's marked unseen, whatever the reach.
 4. **Nothing lost.** Every observation of either crew is in the combined log exactly once, and none
    is made up, whether or not the caller gives the length. A merge keeps both crews' remarks.
 5. **Same pipe.** Two logs are combined only if they're of one pipe, from its opposite ends.
@@ -19,6 +21,10 @@ None.
    A feature, which a list of codes grades 0, isn't a defect.
 8. **Grades.** Wherever a survey has a defect, its map shows the highest grade of the defects there,
    never lower and never higher.
+9. **Whole pipe.** With any reach, the sections run from one manhole to the other, with no gap or
+   overlap.
+10. **Either end.** With any reach, a reversed survey has the same sections, measured from the other
+    end.
 
 ## Other rules
 - A combined log is measured from the first log's manhole.
@@ -62,3 +68,7 @@ None.
 - A defective section ends where the highest grade changes. Other sections have no grade.
 - A defect of no length has a section only if it's graded above every longer defect that covers or
   touches its spot. Several at one spot share one, with their highest grade.
+- With a reach, a defective section joins the next defective one if they have the same grade, or
+  there's no list, and at most that much pipe lies between them, all of it seen. The two become one
+  section, which may join the next. Sections of no length join too.
+- A reach of 0 joins nothing, and a negative one is refused. No reach changes the survey.
