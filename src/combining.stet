@@ -2,23 +2,10 @@
 
 import ./matching { Source, are_closest_first, pair_up }
 import ./observation { Mark, Observation }
+import ./refusal { Refusal }
 import ./stretch { Distance, Measure, is_inside_one }
 import ./survey { Pipe, Survey }
 import ./tolerance { Tolerance }
-
-// Why two surveys weren't combined.
-pub table Refusal     | reason: Str {
-  different_pipes     | "the logs name different pipes"
-  not_opposite_ends   | "each log has to start at the manhole that the other heads for"
-  different_units     | "one log is in metres and the other in feet"
-  different_lengths   | "the logs give different lengths for the pipe"
-  negative_tolerance  | "a tolerance can't be negative"
-  length_not_positive | "the pipe's length has to be above 0"
-  stop_beyond_length  | "a camera went farther than the length that was given"
-  different_lists     | "the logs weren't read with the same list of codes"
-}
-
-export fn Refusal.message(self) -> Str { @reason }
 
 // A combined survey, and where each of its observations came from, at the same index.
 pub data Combined { survey: Survey, sources: List<Source> }
