@@ -11,6 +11,7 @@ import ./src/combining
 import ./src/condition
 import ./src/observation { Observation }
 import ./src/reading
+import ./src/rows
 import ./src/survey { Pipe, Survey }
 import ./src/writing
 

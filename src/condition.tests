@@ -3,7 +3,7 @@ import ./entry { distance_text }
 import ./reading { parse, parse_with_codes }
 import ./samples {
   Place, Trip, codes_of, county_list, distance_at, entries_of, from_a, from_b, graded_from_a,
-  graded_from_b, was_passed,
+  graded_from_b, outline_of, was_passed,
 }
 import ./tolerance { Tolerance }
 import ./writing { write }
@@ -77,15 +77,7 @@ test "a written log that's cut short shows nothing more as sound" (trips: List<T
   }
 }
 
-// Gives each section's grade, or else its condition, and where it ends.
-fn graded_outline(surveyed: Survey) -> Text {
-  sections(surveyed)
-    .map(each => {
-      name: Text = if each.grade is some(grade) { "{grade}" } else { each.condition.name }
-      "{name} to {each.stretch.end.text().without_trailing_zeros()}"
-    })
-    .join(", ")
-}
+fn graded_outline(surveyed: Survey) -> Text { outline_of(sections(surveyed)) }
 
 test "features aren't on the map, and with no list nothing has a grade" {
   entries = "0 START | 4 TF 02 | 5 WL S1 | 8 CL 12 | 15 STOP"

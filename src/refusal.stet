@@ -10,6 +10,7 @@ pub table Refusal     | reason: Str {
   length_not_positive | "the pipe's length has to be above 0"
   stop_beyond_length  | "a camera went farther than the length that was given"
   different_lists     | "the logs weren't read with the same list of codes"
+  negative_reach      | "a reach can't be negative"
 }
 
 export fn Refusal.message(self) -> Str { @reason }

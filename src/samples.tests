@@ -2,6 +2,7 @@
 
 import ./arc { Arc }
 import ./codes { CodeList, parse_codes }
+import ./condition { Section }
 import ./observation { Mark, Observation }
 import ./reading { parse, parse_with_codes }
 import ./stretch { Distance, Measure }
@@ -123,4 +124,14 @@ pub fn was_passed(trips: [Trip], place: Int) -> Bool {
 // Returns the entries that are written for a survey, in the form that `from_a` takes.
 pub fn written_entries(survey: Survey) -> Text {
   write(survey).lines()[5..].map(line => line.words().list().join(" ")).join(" | ")
+}
+
+// Gives each section's grade, or else its condition, and where it ends.
+pub fn outline_of(all: [Section]) -> Text {
+  all
+    .map(each => {
+      name: Text = if each.grade is some(grade) { "{grade}" } else { each.condition.name }
+      "{name} to {each.stretch.end.text().without_trailing_zeros()}"
+    })
+    .join(", ")
 }

@@ -1,0 +1,138 @@
+import ./codes { Grade }
+import ./combining { combine }
+import ./samples {
+  Place, distance_at, from_a, graded_from_a, graded_from_b, outline_of, written_entries,
+}
+import ./stretch { Distance }
+import ./tolerance { Tolerance }
+
+const list: Str = "RF 1 | DS 1 | CL 2 | TF 0"
+const rooted: Str = "0 START | 3 RF | 4 RF | 5 RF | 6.5 RF | 20 STOP"
+
+fn outline(surveyed: Survey, reach: Measure) -> Text {
+  outline_of(sections_with_reach(surveyed, reach))
+}
+
+fn graded(entries: Str, reach: Measure) -> Text { outline(graded_from_a(entries, list), reach) }
+
+test "like defects join if they're within the reach, so a row can be longer than it" {
+  expect graded(rooted, 1) == "sound to 3, 1 to 5, sound to 6.5, 1 to 6.5, sound to 20"
+  expect graded(rooted, 1.5) == "sound to 3, 1 to 6.5, sound to 20"
+
+  surveyed = graded_from_a(rooted, list)
+  expect sections(surveyed).size == 9
+  expect sections_with_reach(surveyed, each(0.999, 0)) == sections(surveyed)
+}
+
+test "a feature splits no row, and another grade does" {
+  entries = "0 START | 2 DS S1 | 6 DS F1 | 6.4 TF | 7 RF | 8 CL | 9 RF | 20 STOP"
+  expect graded(entries, 2)
+    == "sound to 2, 1 to 7, sound to 8, 2 to 8, sound to 9, 1 to 9, sound to 20"
+  expect outline(from_a(entries), 2) == "sound to 2, defective to 9, sound to 20"
+}
+
+test "nothing joins across a milder defect" {
+  expect graded("0 START | 2 DS S1 | 4 CL | 5 CL | 6 DS F1 | 6 CL | 7 CL | 20 STOP", 1)
+    == "sound to 2, 1 to 4, 2 to 4, 1 to 5, 2 to 5, 1 to 6, 2 to 7, sound to 20"
+}
+
+test "a row doesn't grow toward a manhole" {
+  entries = "0 START | 0.5 RF | 19.5 RF | 20 STOP"
+  expect graded(entries, 1) == "sound to 0.5, 1 to 0.5, sound to 19.5, 1 to 19.5, sound to 20"
+  expect graded(entries, each(1000, Measure.units(Int.max_value())))
+    == "sound to 0.5, 1 to 19.5, sound to 20"
+}
+
+test "a row may be of both crews' defects, which stay in the log" {
+  first = graded_from_a("0 START | 8 RF | 9 RF | 10 STOP", list)
+  second = graded_from_b("0 START | 9 RF | 10 RF | 10.5 STOP", list)
+  whole = combine(first, second, Tolerance { distance: 0.3, hours: 1 }).survey
+  expect outline(whole, 1) == "sound to 8, 1 to 11, sound to 20"
+  expect written_entries(whole) == "0.0 START | 8.0 RF | 9.0 RF | 10.0 RF | 11.0 RF | 20.0 STOP"
+}
+
+test "a reversed survey has the same row" {
+  surveyed = graded_from_a("0 START | 3 RF | 4 RF | 12 STOP", list)
+  expect outline(surveyed, 1) == "sound to 3, 1 to 4, sound to 12, unseen to 20"
+  expect outline(surveyed.reversed(), 1) == "unseen to 8, sound to 16, 1 to 17, sound to 20"
+}
+
+test "a negative reach is refused" {
+  reach = Measure.units(each(-1, Int.min_value()))
+  expect sections_with_reach(graded_from_a(rooted, list), reach) fails :negative_reach
+}
+
+test "nothing joins across unseen pipe" {
+  expect graded("0 START | 8 RF | 9 RF | 9 STOP | 9.001 START | 9.001 RF | 10 RF | 20 STOP", 1)
+    == "sound to 8, 1 to 9, unseen to 9.001, 1 to 10, sound to 20"
+  expect graded("0 START | 8 RF | 9 STOP | 10 START | 11 RF | 20 STOP", 1000)
+    == "sound to 8, 1 to 8, sound to 9, unseen to 10, sound to 11, 1 to 11, sound to 20"
+}
+
+test "a row crosses from one run to another that meets it" {
+  expect graded("0 START | 8 RF | 9 STOP | 9 START | 10 RF | 20 STOP", 2)
+    == "sound to 8, 1 to 10, sound to 20"
+}
+
+// An observation in a run of its own. There are few grades, so that neighbors often share one.
+data Drawn { from: Place, to: Place?, grade: Grade } where grade <= 2
+data Drawing { found: List<Drawn>, blind_step: Place?, has_list: Bool }
+
+// A reach of some steps between places, give or take a thousandth.
+data Reach { steps: Place, nudge: Int } where -1 <= nudge <= 1
+
+fn Reach.distance(self) -> Distance { (distance_at(@steps) + Measure.units(@nudge)).abs() }
+
+// Besides the observations' own runs, a camera passes all of the pipe but its blind step.
+fn Drawing.survey(self) -> Survey {
+  var entries = @found.map(each => {
+    start = distance_at(min(each.from, each.to else each.from))
+    end = distance_at(max(each.from, each.to else each.from))
+    "{start} START | {start} G{each.grade} {if each.to is none { "" } else { "S1" }} | {end} STOP"
+  })
+
+  blind = @blind_step else 8
+  entries.push("0 START | {distance_at(blind)} STOP")
+  if blind < 8 { entries.push("{distance_at(blind + 1)} START | 20 STOP") }
+
+  log = entries.join(" | ")
+  if @has_list { graded_from_a(log, "G0 0 | G1 1 | G2 2") } else { from_a(log) }
+}
+
+// Joins sections a pair at a time, from the rules' own words.
+fn slow_rows(surveyed: Survey, reach: Distance) -> List<Section> {
+  var due = List<Section>()
+  for next in sections(surveyed) {
+    if next.condition == :defective
+        and due.find_last_where(each => each.condition == :defective) is some(at)
+        and due[at].grade == next.grade
+        and next.stretch.start <= due[at].stretch.end + reach
+        and due[at..].all(each => each.condition != :unseen) {
+      both = Stretch { start: due[at].stretch.start, end: next.stretch.end }
+      due.truncate(at)
+      due.push(Section { ..next, stretch: both })
+    } else {
+      due.push(next)
+    }
+  }
+
+  due
+}
+
+test "the rows match a slow model's" (drawing: Drawing, reach: Reach) {
+  surveyed = drawing.survey()
+  expect sections_with_reach(surveyed, reach.distance()) == slow_rows(surveyed, reach.distance())
+}
+
+test "the rows join up, and are the same from the other end" (drawing: Drawing, reach: Reach) {
+  surveyed = drawing.survey()
+  all = sections_with_reach(surveyed, reach.distance())
+  expect all[0].stretch.start == 0 and all[all.size - 1].stretch.end == 20
+  for i in 1..all.size { expect all[i - 1].stretch.end == all[i].stretch.start }
+
+  expect sections_with_reach(surveyed.reversed(), reach.distance()).reversed()
+    == all.map(each => Section {
+      ..each,
+      stretch: Stretch { start: 20 - each.stretch.end, end: 20 - each.stretch.start },
+    })
+}
