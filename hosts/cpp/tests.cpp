@@ -149,6 +149,26 @@ void without_a_list_nothing_has_a_grade() {
   }
 }
 
+void a_reach_joins_a_row() {
+  Survey survey = graded_from_a("0 START\n3 DS\n4 DS\n5 DS\n6.5 DS\n20 STOP");
+  std::string before = survey.write();
+
+  auto sections = survey.sections_with_reach(1'000);
+  assert(sections.size() == 5 && sections[1].grade.is_some && sections[1].grade.value == 1);
+  assert(sections[1].stretch.start == 3'000 && sections[1].stretch.end == 5'000);
+  assert(survey.sections_with_reach(999).size() == 9);
+  assert(survey.sections_with_reach(INT64_MAX).size() == 3);
+
+  auto negative = thrown_by<Refusal>([&] { survey.sections_with_reach(-1); });
+  assert(negative.reason == sewerlog_Refusal_negative_reach);
+  assert(std::string(negative.what()) == "a reach can't be negative");
+  assert(survey.write() == before);
+
+  // A caller from before there was a reach may pass the method around.
+  auto plain = &Survey::sections;
+  assert((survey.*plain)().size() == 9);
+}
+
 void bad_lists_and_unlisted_codes_throw() {
   auto twice = thrown_by<BadLog>([] { CodeList::parse("CL 2\ncl 2"); });
   assert(twice.line == 2 && twice.problem == sewerlog_Problem_repeated_code);
@@ -162,6 +182,7 @@ void bad_lists_and_unlisted_codes_throw() {
 // A caller may have these in its code, or in its records.
 static_assert(sewerlog_Problem_never_closed == 16 && sewerlog_Problem_bad_line_ending == 19);
 static_assert(sewerlog_Refusal_negative_tolerance == 4 && sewerlog_Refusal_stop_beyond_length == 6);
+static_assert(sewerlog_Refusal_different_lists == 7);
 
 void bad_input_throws() {
   auto bad = thrown_by<BadLog>([] { from_a("0 START\n21 STOP"); });
@@ -186,6 +207,7 @@ void threads_share_surveys() {
       for (int round = 0; round < 500; round++) {
         assert(combine(first, second, usual).survey.write() == expected);
         assert(combine(first, second, usual, 30'000).survey.write() == longer);
+        assert(first.sections_with_reach(1'000).size() == 4);
       }
     });
   }
@@ -234,6 +256,7 @@ int main() {
   a_given_length_replaces_both();
   a_survey_outlives_its_list();
   without_a_list_nothing_has_a_grade();
+  a_reach_joins_a_row();
   bad_lists_and_unlisted_codes_throw();
   bad_input_throws();
   threads_share_surveys();
