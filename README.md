@@ -73,6 +73,27 @@ Put `--codes LIST` before any command. A defective section's grade is its fourth
   a section only if it's graded above every longer defect that covers or touches its spot.
 - A written log doesn't hold the list or any grade, so give the list again when you read it.
 
+## Show a row of like defects as one stretch
+
+Roots get in at joint after joint. [examples/roots.log](examples/roots.log) has them at 3, 4, 5 and
+6.5 m, which makes nine sections. Give a *reach* after the log, in thousandths of its unit:
+
+    $ out/sewer --codes examples/codes.txt sections examples/roots.log 1000
+    0.000 3.000 sound
+    3.000 5.000 defective 1
+    5.000 6.500 sound
+    6.500 6.500 defective 1
+    6.500 20.000 sound
+
+A defective section joins the next defective one if they have the same grade, and the second starts
+no more than the reach after the first ends. That may join the next too, so a row can be far longer
+than the reach. **A defective section can then be longer than its defects.**
+
+- Without a list, all defective sections count as having the same grade.
+- Nothing joins across unseen pipe, however short. That stays unseen.
+- A reach of 0 changes nothing, and a negative one is refused.
+- Only the sections change. The survey's observations and its written log are as before.
+
 ## Call it from C++
 
 Include [hosts/cpp/sewerlog.hpp](hosts/cpp/sewerlog.hpp), and link as above, with gcc or clang. If a
@@ -94,7 +115,8 @@ the tolerance's too, are whole thousandths of the logs' unit.
 
 A survey also has `reversed()`, `pipe()`, `observations()`, `unseen()`, and `sections()`, which gives
 a map its sound, defective and unseen parts. `combined.sources` says which observation of which log
-each one came from, so that you can find its video.
+each one came from, so that you can find its video. `sections_with_reach(1'000)` gives the sections
+with a reach of 1 m, and throws `Refusal` for a negative one.
 
 To grade a survey, read the list once, and give it with each log:
 

@@ -1,6 +1,7 @@
 // The ways that a call on surveys can be refused.
 
-// C++ knows the cases by their numbers, so a new one goes last.
+// Why two surveys weren't combined, or a reach wasn't taken. C++ knows the cases by their numbers,
+// so a new one goes last.
 pub table Refusal     | reason: Str {
   different_pipes     | "the logs name different pipes"
   not_opposite_ends   | "each log has to start at the manhole that the other heads for"

@@ -138,6 +138,37 @@ run 2 --codes
 run 2 $codes
 run 2 sections dist/a.log $codes
 
+# A reach joins a row of roots, with or without a list.
+run 0 $codes sections examples/roots.log 1000
+diff dist/output - <<END
+0.000 3.000 sound
+3.000 5.000 defective 1
+5.000 6.500 sound
+6.500 6.500 defective 1
+6.500 20.000 sound
+END
+
+run 0 sections examples/roots.log 1500
+[ "$(sed -n 2p dist/output)" = "3.000 6.500 defective" ]
+
+run 0 $codes sections examples/roots.log
+mv dist/output dist/unjoined
+for reach in 999 0; do
+  run 0 $codes sections examples/roots.log $reach
+  diff dist/output dist/unjoined
+done
+
+# Expects the reach in $1 to be refused, with no section, and with $2 on standard error.
+refuses_reach() {
+  run 1 $codes sections examples/roots.log "$1"
+  [ "$(cat dist/output)" = "sewer: $2" ]
+  [ -z "$(dist/sewer $codes sections examples/roots.log "$1" 2>/dev/null)" ]
+}
+
+refuses_reach -1 "a reach can't be negative"
+refuses_reach 1.5 "1.5: expected a whole number"
+run 2 sections examples/roots.log 1000 1
+
 # A log far longer than a crew's, whose 200,000 observations all merge with those of its reversal.
 awk 'BEGIN {
   print "pipe P\nfrom A\nto B\nlength 10001 m\n0 START"
@@ -159,6 +190,15 @@ awk 'BEGIN {
 }' >dist/open.log
 run 0 reverse dist/open.log
 [ "$(grep -c '^1\.0 *DS S' dist/output)" = 200000 ]
+
+# Roots at 200,000 joints in a row.
+awk 'BEGIN {
+  print "pipe P\nfrom A\nto B\nlength 200001 m\n0 START"
+  for (i = 1; i <= 200000; i++) printf "%d RF\n", i
+  print "200001 STOP"
+}' >dist/row.log
+run 0 $codes sections dist/row.log 1000
+[ "$(grep defective dist/output)" = "1.000 200000.000 defective 1" ]
 
 # A list of 300,000 codes, and 100,000 open defects that are split by as many worse points.
 awk 'BEGIN { for (i = 0; i < 100000; i++) printf "A%d 1 B%d\nB%d 1 A%d\nC%d 5\n", i, i, i, i, i }' \

@@ -8,11 +8,12 @@
 namespace {
 
 constexpr const char *usage = R"(usage: sewer [--codes LIST] reverse LOG
-       sewer [--codes LIST] sections LOG
+       sewer [--codes LIST] sections LOG [REACH]
        sewer [--codes LIST] combine FIRST SECOND DISTANCE HOURS [LENGTH]
 LIST has a line for each code that a log may use: CODE GRADE [OPPOSITE].
+REACH joins like defects that have at most that much pipe between them, all of it seen.
 DISTANCE and HOURS are the tolerance. LENGTH is the pipe's, and replaces both logs' own.
-DISTANCE and LENGTH are in thousandths of the logs' unit.
+REACH, DISTANCE and LENGTH are in thousandths of the logs' unit.
 )";
 
 // Reads a file, and names it in any refusal.
@@ -58,8 +59,8 @@ const char *name_of(sewerlog_Condition condition) {
   throw std::logic_error("unknown condition");
 }
 
-void print_sections(const sewerlog::Survey &survey) {
-  for (const auto &section : survey.sections()) {
+void print_sections(const std::vector<sewerlog_Section> &sections) {
+  for (const auto &section : sections) {
     std::cout << distance_text(section.stretch.start) << ' ' << distance_text(section.stretch.end)
               << ' ' << name_of(section.condition);
     if (section.grade.is_some) std::cout << ' ' << section.grade.value;
@@ -80,7 +81,9 @@ int main(int argc, char **argv) try {
   if (args.size() == 3 && args[1] == "reverse") {
     std::cout << load(args[2], codes).reversed().write();
   } else if (args.size() == 3 && args[1] == "sections") {
-    print_sections(load(args[2], codes));
+    print_sections(load(args[2], codes).sections());
+  } else if (args.size() == 4 && args[1] == "sections") {
+    print_sections(load(args[2], codes).sections_with_reach(whole_number(args[3])));
   } else if ((args.size() == 6 || args.size() == 7) && args[1] == "combine") {
     sewerlog_Tolerance tolerance{.distance = whole_number(args[4]), .hours = whole_number(args[5])};
     auto length = args.size() == 7 ? std::optional(whole_number(args[6])) : std::nullopt;
