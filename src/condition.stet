@@ -209,7 +209,7 @@ fn labeled(parts: [Stretch], condition: Condition) -> List<Section> {
   parts.map(part => Section { stretch: part, condition })
 }
 
-spec fn is_shown(all: [Section], sliver: Int, condition: Condition) -> Bool {
+pub spec fn is_shown(all: [Section], sliver: Int, condition: Condition) -> Bool {
   any section in all {
     section.condition == condition and section.stretch.covers(sliver)
   }

@@ -1,29 +1,111 @@
 // Shows a row of like defects as one stretch.
 
-import ./condition { Section, sections }
+import ./condition { Section, has_defect, is_shown, sections }
 import ./refusal { Refusal }
-import ./stretch { Measure, Stretch }
+import ./stretch { Distance, Measure, Stretch }
 import ./survey { Survey }
 
 // Returns the sections, with each defective one joined to the next if they have the same grade and
 // at most `reach` of pipe between them. So a defective section can be longer than its defects.
 // Nothing is joined across unseen pipe.
 export fn sections_with_reach(survey: Survey, reach: Measure) -> List<Section> fails Refusal {
+  spec plain = sections(survey)
+
+  claim fails == (reach < 0)
+  claim if succeeds { are_rows_of(result, plain, reach) }
+  claim if succeeds and reach == 0 { result == plain }
+
+  // **Whole pipe.**
+  claim if succeeds { are_chained(result) and end_of(result) == survey.pipe.length }
+
+  // **Unseen.** A reach hides no unseen pipe, and makes none sound.
+  claim if succeeds {
+    every sliver in 0..survey.pipe.length.units {
+      is_shown(result, sliver, :unseen) == not survey.has_seen(sliver)
+    }
+  }
+
+  claim if succeeds {
+    every row in result { row.condition == :defective or plain.has(row) }
+  }
+
+  // **Grades.** Each defective section is still there, with its own grade.
+  claim if succeeds {
+    every section in plain {
+      if section.condition == :defective {
+        any row in result { takes_in(row, section) }
+      }
+    }
+  }
+
   if reach < 0 { fail :negative_reach }
-  joined(sections(survey), reach)
+  all = sections(survey)
+  proof leaves_no_gap(all, survey.pipe.length)
+  joined(all, reach)
 }
 
 fn joined(all: [Section], reach: Measure) -> List<Section> {
+  proved require are_chained(all)
+  claim are_rows_of(result, all, reach)
+  claim are_chained(result) and end_of(result) == end_of(all)
+  claim every row in result { row.condition == :defective or all.has(row) }
+  claim every section in all {
+    section.condition == :sound or any row in result { takes_in(row, section) }
+  }
+
+  claim if every at in 0..all.size { not bridges(all, at, reach) } { result == all }
+
   var rows = List<Section>()
+  spec var first = 0
   for at, section in all {
+    invariant are_chained(rows) and end_of(rows) == end_of(all[..at])
+    invariant rows.is_empty() == (at == 0)
+    invariant if at > 0 {
+      0 <= first < at
+        and not continues(all, first, reach)
+        and spans(rows[rows.size - 1], all[first], all[at - 1])
+        and every k in first + 1..at { continues(all, k, reach) }
+    }
+
+    invariant if at > 0 and (continues(all, at, reach) or first < at - 1) {
+      rows[rows.size - 1].condition == :defective
+    }
+
+    invariant if at > 0 and all[at - 1].condition == :defective {
+      rows[rows.size - 1].grade == all[at - 1].grade
+    }
+
+    invariant if at > 0 and bridges(all, at - 1, reach) {
+      rows[rows.size - 1].grade == all[at].grade
+    }
+
+    invariant every r in 0..rows.size - 1 { is_a_row_of(rows[r], all, reach) }
+    invariant every j in 0..at - 1 {
+      every i in 0..=j {
+        if is_row(all, i, j, reach) {
+          any r in 0..rows.size - 1 { spans(rows[r], all[i], all[j]) }
+        }
+      }
+    }
+
+    invariant every row in rows { row.condition == :defective or all.has(row) }
+    invariant every k in 0..at {
+      all[k].condition == :sound or any row in rows { takes_in(row, all[k]) }
+    }
+
+    invariant if every k in 0..all.size { not bridges(all, k, reach) } { rows == all[..at] }
+
     if is_bridge(all, at - 1, reach) or is_bridge(all, at, reach) {
       edit row = rows[rows.size - 1]
       row.stretch = Stretch { start: row.stretch.start, end: section.stretch.end }
     } else {
+      prove if at > 0 { is_row(all, first, at - 1, reach) }
       rows.push(section)
+      spec first = at
     }
   }
 
+  prove if all.size > 0 { is_row(all, first, all.size - 1, reach) }
   rows
 }
 
@@ -37,4 +119,98 @@ fn is_bridge(all: [Section], at: Int, reach: Measure) -> Bool {
     and before.condition == :defective
     and after.condition == :defective
     and before.grade == after.grade
+}
+
+// Whether the first section starts at the manhole, and each other one where the last ended.
+spec fn are_chained(all: [Section]) -> Bool {
+  (all.size == 0 or all[0].stretch.start == 0)
+    and every i in 1..all.size { all[i - 1].stretch.end == all[i].stretch.start }
+}
+
+spec fn end_of(all: [Section]) -> Distance {
+  if all.size == 0 { 0 } else { all[all.size - 1].stretch.end }
+}
+
+// Whether this section is all that's between two like defective ones, which are within reach.
+spec fn bridges(all: [Section], at: Int, reach: Measure) -> Bool {
+  0 < at < all.size - 1
+    and all[at].condition == :sound
+    and all[at - 1].condition == :defective
+    and all[at + 1].condition == :defective
+    and all[at - 1].grade == all[at + 1].grade
+    and all[at + 1].stretch.start.units <= all[at - 1].stretch.end.units + reach.units
+}
+
+// Whether a section is joined to the one before it.
+spec fn continues(all: [Section], at: Int, reach: Measure) -> Bool {
+  bridges(all, at - 1, reach) or bridges(all, at, reach)
+}
+
+// Whether the sections from `first` to `last` are joined to each other, and to no more. One that's
+// joined to nothing is a row by itself.
+spec fn is_row(all: [Section], first: Int, last: Int, reach: Measure) -> Bool {
+  not continues(all, first, reach)
+    and not continues(all, last + 1, reach)
+    and every at in first + 1..last + 1 { continues(all, at, reach) }
+}
+
+spec fn is_like(row: Section, other: Section) -> Bool {
+  row.condition == other.condition and row.grade == other.grade
+}
+
+spec fn takes_in(row: Section, other: Section) -> Bool {
+  is_like(row, other) and row.stretch.contains(other.stretch)
+}
+
+spec fn spans(row: Section, first: Section, last: Section) -> Bool {
+  is_like(row, first)
+    and row.stretch.start == first.stretch.start
+    and row.stretch.end == last.stretch.end
+}
+
+spec fn is_a_row_of(row: Section, all: [Section], reach: Measure) -> Bool {
+  any last in 0..all.size {
+    any first in 0..=last {
+      is_row(all, first, last, reach) and spans(row, all[first], all[last])
+    }
+  }
+}
+
+// Whether there's a section for each row, and no other.
+spec fn are_rows_of(rows: [Section], all: [Section], reach: Measure) -> Bool {
+  every row in rows { is_a_row_of(row, all, reach) } and every last in 0..all.size {
+    every first in 0..=last {
+      if is_row(all, first, last, reach) {
+        any row in rows { spans(row, all[first], all[last]) }
+      }
+    }
+  }
+}
+
+// Sections that are in order, and cover each sliver, each start where the last ended.
+proof fn leaves_no_gap(all: [Section], length: Distance) {
+  require every section in all { section.stretch.end <= length }
+  require every j in 0..all.size {
+    every i in 0..j { all[i].stretch.end <= all[j].stretch.start }
+  }
+
+  require every sliver in 0..length.units {
+    is_shown(all, sliver, :sound)
+      or is_shown(all, sliver, :defective)
+      or is_shown(all, sliver, :unseen)
+  }
+
+  claim are_chained(all) and end_of(all) == length
+
+  prove every at in 0..=all.size {
+    spec reached = end_of(all[..at])
+    reached == if at == all.size { length } else { all[at].stretch.start }
+  } by {
+    spec beyond = end_of(all[..at]).units
+    prove if beyond < length.units {
+      is_shown(all, beyond, :sound)
+        or is_shown(all, beyond, :defective)
+        or is_shown(all, beyond, :unseen)
+    }
+  }
 }
