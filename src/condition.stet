@@ -3,7 +3,7 @@
 import ./codes { Grade }
 import ./grading { Graded, worst_parts }
 import ./observation { Observation }
-import ./stretch { Stretch, are_in_order, is_covered, is_inside_one }
+import ./stretch { Stretch, are_in_order, is_covered, is_inside_one, is_touched }
 import ./survey { Survey }
 
 pub type Condition = sound | defective | unseen
@@ -68,11 +68,15 @@ export fn sections(survey: Survey) -> List<Section> {
         and any each in survey.observations { each.extent().end == section.stretch.end })
   }
 
+  // One section ends, and the next starts, just where something about the pipe changes.
+  claim every section in result { section.is_whole(survey) }
+  claim every section in result {
+    section.condition != :unseen or section.stretch.is_clear_of_all(survey.seen)
+  }
+
   // With the claims on slivers, these leave no gap or overlap between one manhole and the other.
   claim every section in result { section.stretch.end <= survey.pipe.length }
-  claim every j in 0..result.size {
-    every i in 0..j { result[i].stretch.end <= result[j].stretch.start }
-  }
+  claim are_in_sequence(result)
 
   unseen = survey.unseen()
   defective = defective_sections(survey)
@@ -101,6 +105,16 @@ export fn sections(survey: Survey) -> List<Section> {
     }
   } by {
     clear_of_what_is_shown(defective, each.extent(), survey.grade_of(each), gap)
+  }
+
+  prove every at: Int {
+    if is_touched(not_sound, at) { not is_sound_around(survey, at) }
+  } by {
+    if not is_covered(not_sound, at - 1) and not is_covered(not_sound, at) {
+      prove any joined in not_sound { joined.end.units == at }
+      prove any gap in unseen { gap.end.units == at }
+        or any section in defective { section.stretch.end.units == at }
+    }
   }
 
   laid_out(unseen, defective, sound)
@@ -132,12 +146,13 @@ fn defective_sections(survey: Survey) -> List<Section> {
     section.condition == :defective and section.shows_the_worst(survey)
   }
 
+  claim every section in result { section.is_whole(survey) }
   claim every section in result {
     any each in survey.observations { section.stretch.end <= each.extent().end }
   }
 
   claim every j in 0..result.size {
-    every i in 0..j { result[i].stretch.is_clear_of(result[j].stretch) }
+    every i in 0..j { result[i].stretch.is_apart_from(result[j].stretch) }
   }
 
   claim every each in survey.observations {
@@ -174,8 +189,10 @@ fn defective_sections(survey: Survey) -> List<Section> {
 // Labels the other two kinds of stretch, and puts all three in order along the pipe.
 fn laid_out(unseen: [Stretch], defective: [Section], sound: [Stretch]) -> List<Section> {
   proved require are_in_order(unseen), are_in_order(sound)
+  proved require every gap in unseen { gap.start < gap.end }
+  proved require every gap in sound { gap.start < gap.end }
   proved require every j in 0..defective.size {
-    every i in 0..j { defective[i].stretch.is_clear_of(defective[j].stretch) }
+    every i in 0..j { defective[i].stretch.is_apart_from(defective[j].stretch) }
   }
 
   proved require every section in defective {
@@ -192,13 +209,11 @@ fn laid_out(unseen: [Stretch], defective: [Section], sound: [Stretch]) -> List<S
     if section.condition == :defective { defective.has(section) } else { section.grade is none }
   }
 
-  claim every j in 0..result.size {
-    every i in 0..j { result[i].stretch.end <= result[j].stretch.start }
-  }
+  claim are_in_sequence(result)
 
   var all = labeled(unseen, :unseen) + defective + labeled(sound, :sound)
   prove every j in 0..all.size {
-    every i in 0..j { all[i].stretch.is_clear_of(all[j].stretch) }
+    every i in 0..j { all[i].stretch.is_apart_from(all[j].stretch) }
   }
 
   all.sort_by(section => (section.stretch.start, section.stretch.end))
@@ -207,6 +222,13 @@ fn laid_out(unseen: [Stretch], defective: [Section], sound: [Stretch]) -> List<S
 
 fn labeled(parts: [Stretch], condition: Condition) -> List<Section> {
   parts.map(part => Section { stretch: part, condition })
+}
+
+// Whether the sections are in order, with no overlap and none repeated.
+pub spec fn are_in_sequence(all: [Section]) -> Bool {
+  every j in 0..all.size {
+    every i in 0..j { all[i].stretch.is_before(all[j].stretch) }
+  }
 }
 
 pub spec fn is_shown(all: [Section], sliver: Int, condition: Condition) -> Bool {
@@ -255,6 +277,40 @@ spec fn Section.stands_out(self, survey: Survey) -> Bool {
           or (survey.grade_of(each) == @grade and each.extent() == @stretch)
       }
     }
+}
+
+// Whether a section goes as far as it can, both ways.
+spec fn Section.is_whole(self, survey: Survey) -> Bool {
+  not @runs_past(survey, @stretch.start.units) and not @runs_past(survey, @stretch.end.units)
+}
+
+// Whether the pipe is like this section on both sides of a spot, with nothing there to part it.
+spec fn Section.runs_past(self, survey: Survey, at: Int) -> Bool {
+  match @condition {
+    :sound => is_sound_around(survey, at)
+    :defective => is_graded_around(survey, @grade, at)
+    :unseen => 0 < at < survey.pipe.length.units and not is_touched(survey.seen, at)
+  }
+}
+
+spec fn is_sound_around(survey: Survey, at: Int) -> Bool {
+  survey.has_seen(at - 1) and survey.has_seen(at) and every each in survey.observations {
+    not (is_defect(survey, each) and each.extent().touches(at))
+  }
+}
+
+spec fn is_graded_around(survey: Survey, grade: Grade?, at: Int) -> Bool {
+  has_grade(survey, grade, at - 1)
+    and has_grade(survey, grade, at)
+    and every each in survey.observations {
+      not (is_above(survey.grade_of(each), grade) and each.extent().touches(at))
+    }
+}
+
+spec fn has_grade(survey: Survey, grade: Grade?, sliver: Int) -> Bool {
+  any each in survey.observations {
+    survey.grade_of(each) == grade and each.extent().covers(sliver)
+  }
 }
 
 // Whether all of a defect is in defective sections. If it has no length, one that's as bad reaches

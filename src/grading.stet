@@ -1,7 +1,7 @@
 // Works out the highest grade at each place where defects overlap.
 
 import ./codes { Grade }
-import ./stretch { Stretch, are_separate, is_covered, is_inside_one }
+import ./stretch { Stretch, are_separate, is_covered, is_inside_one, is_touched, is_unbroken }
 
 // A stretch of pipe with a grade: an observation's, or the highest of several.
 pub data Graded { extent: Stretch, grade: Grade }
@@ -13,6 +13,7 @@ const worst_first: [Grade] = [5, 4, 3, 2, 1]
 pub fn worst_parts(found: [Graded]) -> List<Graded> {
   claim are_apart(result)
   claim every part in result { part.grade > 0 and part.is_worst_of(found) }
+  claim every part in result { part.is_whole(found) }
   claim every each in found {
     if each.grade > 0 { each.is_shown_by(result) }
   }
@@ -82,6 +83,7 @@ fn parts_between(
   }
 
   claim every part in result { part.is_worst_of(found) }
+  claim every part in result { part.is_whole(found) }
   claim every sliver: Int {
     if is_covered(as_bad, sliver) {
       is_covered(worse, sliver) or any part in result { part.extent.covers(sliver) }
@@ -92,6 +94,12 @@ fn parts_between(
     if each.start == each.end {
       worse.has(each) or any part in result { part.extent == each }
     }
+  }
+
+  prove every at: Int {
+    if is_worst_around(found, grade, at) { is_unbroken(as_bad, worse, at) }
+  } by {
+    prove not is_covered(worse, at - 1) and not is_covered(worse, at)
   }
 
   stretch.cut_out(as_bad, worse).map(extent => Graded { extent, grade })
@@ -115,7 +123,7 @@ spec fn joins(stretches: [Stretch], found: [Graded], lowest: Int) -> Bool {
 
 pub spec fn are_apart(parts: [Graded]) -> Bool {
   every j in 0..parts.size {
-    every i in 0..j { parts[i].extent.is_clear_of(parts[j].extent) }
+    every i in 0..j { parts[i].extent.is_apart_from(parts[j].extent) }
   }
 }
 
@@ -133,6 +141,19 @@ pub spec fn Graded.is_worst_of(self, found: [Graded]) -> Bool {
         if each.extent.contains(@extent) { each.grade < @grade or each == self }
       }
     }
+}
+
+// Whether defects of this grade cover both sides of a spot, and no worse one is there.
+pub spec fn is_worst_around(found: [Graded], grade: Grade, at: Int) -> Bool {
+  any each in found { each.grade == grade and each.extent.covers(at - 1) }
+    and any each in found { each.grade == grade and each.extent.covers(at) }
+    and every each in found { each.grade <= grade or not each.extent.touches(at) }
+}
+
+// Whether a part goes as far as its grade does, both ways.
+pub spec fn Graded.is_whole(self, found: [Graded]) -> Bool {
+  not is_worst_around(found, @grade, @extent.start.units)
+    and not is_worst_around(found, @grade, @extent.end.units)
 }
 
 // Whether the parts cover a defect. If it has no length, one that's as bad reaches it.

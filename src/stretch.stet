@@ -15,6 +15,18 @@ pub spec fn is_covered(stretches: [Stretch], sliver: Int) -> Bool {
   any stretch in stretches { stretch.covers(sliver) }
 }
 
+// Whether a stretch has the spot that's `at` thousandths from the manhole, if only at its end.
+pub spec fn Stretch.touches(self, at: Int) -> Bool { @start.units <= at <= @end.units }
+
+pub spec fn is_touched(stretches: [Stretch], at: Int) -> Bool {
+  any stretch in stretches { stretch.touches(at) }
+}
+
+// Whether the stretches cover both sides of a spot, and no hole is there.
+pub spec fn is_unbroken(stretches: [Stretch], holes: [Stretch], at: Int) -> Bool {
+  is_covered(stretches, at - 1) and is_covered(stretches, at) and not is_touched(holes, at)
+}
+
 pub spec fn is_inside_one(stretches: [Stretch], part: Stretch) -> Bool {
   any stretch in stretches { stretch.contains(part) }
 }
@@ -40,6 +52,15 @@ pub spec fn are_in_order(stretches: [Stretch]) -> Bool {
   every j in 0..stretches.size {
     every i in 0..j { stretches[i].end <= stretches[j].start }
   }
+}
+
+// Whether a stretch ends by the time that another starts, and they aren't the same single point.
+pub spec fn Stretch.is_before(self, other: Stretch) -> Bool {
+  @end <= other.start and @start < other.end
+}
+
+pub spec fn Stretch.is_apart_from(self, other: Stretch) -> Bool {
+  @is_before(other) or other.is_before(self)
 }
 
 pub fn Stretch.contains(self, part: Stretch) -> Bool {
@@ -116,6 +137,11 @@ pub fn gaps(stretches: [Stretch], end: Distance, start: Distance = 0) -> List<St
   claim every gap in result { start <= gap.start < gap.end <= end }
   claim are_in_order(result)
   claim every gap in result { gap.is_clear_of_all(stretches) }
+  claim every gap in result {
+    (gap.start == start or is_touched(stretches, gap.start.units))
+      and (gap.end == end or is_touched(stretches, gap.end.units))
+  }
+
   claim every sliver in start.units..end.units {
     is_covered(result, sliver) == not is_covered(stretches, sliver)
   }
@@ -141,7 +167,15 @@ pub fn gaps(stretches: [Stretch], end: Distance, start: Distance = 0) -> List<St
 pub fn cut_out(stretches: [Stretch], holes: [Stretch]) -> List<Stretch> {
   proved require are_separate(stretches), are_separate(holes)
   proved require every hole in holes { is_inside_one(stretches, hole) }
-  claim are_in_order(result)
+  claim every j in 0..result.size {
+    every i in 0..j { result[i].is_before(result[j]) }
+  }
+
+  claim every part in result {
+    not is_unbroken(stretches, holes, part.start.units)
+      and not is_unbroken(stretches, holes, part.end.units)
+  }
+
   claim every part in result {
     is_inside_one(stretches, part) and part.is_clear_of_all(holes)
   }

@@ -2,7 +2,9 @@
 
 import ./codes { CodeList, Grade, allows }
 import ./observation { Observation }
-import ./stretch { Distance, Stretch, are_in_order, are_separate, is_covered, is_inside_one }
+import ./stretch {
+  Distance, Stretch, are_in_order, are_separate, is_covered, is_inside_one, is_touched,
+}
 
 pub table Unit | symbol: Str {
   metres       | "m"
@@ -96,6 +98,11 @@ export fn Survey.unseen(self) -> List<Stretch> {
   claim are_in_order(result)
   claim every gap in result {
     gap.start < gap.end <= @pipe.length and gap.is_clear_of_all(@seen)
+  }
+
+  claim every gap in result {
+    (gap.start == 0 or is_touched(@seen, gap.start.units))
+      and (gap.end == @pipe.length or is_touched(@seen, gap.end.units))
   }
 
   stretch.gaps(@seen, @pipe.length)
