@@ -1,9 +1,11 @@
 // Divides a pipe into sound, defective and unseen sections, for a map to color.
 
+part proofs/condition
+
 import ./codes { Grade }
 import ./grading { Graded, worst_parts }
 import ./observation { Observation }
-import ./stretch { Stretch, are_in_order, is_covered, is_inside_one, is_touched }
+import ./stretch { Distance, Stretch, are_in_order, is_covered, is_inside_one, is_touched }
 import ./survey { Survey }
 
 pub type Condition = sound | defective | unseen
@@ -120,6 +122,31 @@ export fn sections(survey: Survey) -> List<Section> {
   laid_out(unseen, defective, sound)
 }
 
+pub proof fn reversing_mirrors_the_sections(survey: Survey) {
+  // **Either end.**
+  claim are_mirrored(sections(survey), sections(survey.reversed()), survey.pipe.length)
+
+  turned = survey.reversed()
+  (ours, theirs, length) = (sections(survey), sections(turned), survey.pipe.length)
+  reversing_gives_the_opposite(survey)
+  sections_are_a_map(survey)
+  sections_are_a_map(turned)
+
+  prove every a in ours {
+    any b in theirs { a.faces(b, length) }
+  } by {
+    has_counterpart(survey, turned, a, theirs)
+  }
+
+  prove every b in theirs {
+    any a in ours { b.faces(a, length) }
+  } by {
+    has_counterpart(turned, survey, b, ours)
+  }
+
+  counterparts_line_up(ours, theirs, length)
+}
+
 // A gap that no section reaches into has none of a defect that's on the map.
 proof fn clear_of_what_is_shown(all: [Section], extent: Stretch, grade: Grade?, gap: Stretch) {
   require gap.start < gap.end, is_on_the_map(all, extent, grade)
@@ -229,6 +256,20 @@ pub spec fn are_in_sequence(all: [Section]) -> Bool {
   every j in 0..all.size {
     every i in 0..j { all[i].stretch.is_before(all[j].stretch) }
   }
+}
+
+// Whether two lists have the same sections, measured from opposite ends of a pipe.
+pub spec fn are_mirrored(ours: [Section], theirs: [Section], length: Distance) -> Bool {
+  ours.size == theirs.size
+    and every i, section in ours { section.faces(theirs[ours.size - 1 - i], length) }
+}
+
+pub spec fn Section.faces(self, other: Section, length: Distance) -> Bool {
+  @is_like(other) and @stretch.faces(other.stretch, length)
+}
+
+pub spec fn Section.is_like(self, other: Section) -> Bool {
+  @condition == other.condition and @grade == other.grade
 }
 
 pub spec fn is_shown(all: [Section], sliver: Int, condition: Condition) -> Bool {

@@ -154,16 +154,12 @@ spec fn is_row(all: [Section], first: Int, last: Int, reach: Measure) -> Bool {
     and every at in first + 1..last + 1 { continues(all, at, reach) }
 }
 
-spec fn is_like(row: Section, other: Section) -> Bool {
-  row.condition == other.condition and row.grade == other.grade
-}
-
 spec fn takes_in(row: Section, other: Section) -> Bool {
-  is_like(row, other) and row.stretch.contains(other.stretch)
+  row.is_like(other) and row.stretch.contains(other.stretch)
 }
 
 spec fn spans(row: Section, first: Section, last: Section) -> Bool {
-  is_like(row, first)
+  row.is_like(first)
     and row.stretch.start == first.stretch.start
     and row.stretch.end == last.stretch.end
 }

@@ -85,6 +85,11 @@ pub fn Stretch.reversed(self, length: Distance) -> Stretch {
   Stretch { start: length - @end, end: length - @start }
 }
 
+// Whether two stretches, measured from opposite ends of a pipe, are the same.
+pub spec fn Stretch.faces(self, other: Stretch, length: Distance) -> Bool {
+  @start.units + other.end.units == length.units and @end.units + other.start.units == length.units
+}
+
 // Sorts the stretches, and joins those that overlap or touch. No gap is too small to keep.
 pub fn union(stretches: [Stretch]) -> List<Stretch> {
   claim are_separate(result)

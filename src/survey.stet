@@ -118,6 +118,10 @@ export fn Survey.reversed(self) -> Survey {
     result.has_seen(sliver) == @has_seen(@pipe.length.units - 1 - sliver)
   }
 
+  claim every at: Int {
+    is_touched(result.seen, at) == is_touched(@seen, @pipe.length.units - at)
+  }
+
   claim identical(result.codes, @codes) and result.grades() == @grades()
 
   seen = @seen.reversed().map(each => each.reversed(@pipe.length))
