@@ -1,6 +1,8 @@
 // Shows a row of like defects as one stretch.
 
-import ./condition { Section, has_defect, is_shown, sections }
+part proofs/rows
+
+import ./condition { Section, are_in_sequence, are_mirrored, is_shown, sections }
 import ./refusal { Refusal }
 import ./stretch { Distance, Measure, Stretch }
 import ./survey { Survey }
@@ -12,7 +14,10 @@ export fn sections_with_reach(survey: Survey, reach: Measure) -> List<Section> f
   spec plain = sections(survey)
 
   claim fails == (reach < 0)
-  claim if succeeds { are_rows_of(result, plain, reach) }
+  claim if succeeds {
+    are_rows_of(result, plain, reach) and are_in_sequence(result)
+  }
+
   claim if succeeds and reach == 0 { result == plain }
 
   // **Whole pipe.**
@@ -44,9 +49,32 @@ export fn sections_with_reach(survey: Survey, reach: Measure) -> List<Section> f
   joined(all, reach)
 }
 
+pub proof fn reversing_mirrors_the_rows(survey: Survey, reach: Measure) {
+  require reach >= 0
+
+  // **Either end.**
+  claim are_mirrored(
+    sections_with_reach(survey, reach),
+    sections_with_reach(survey.reversed(), reach),
+    survey.pipe.length,
+  )
+
+  turned = survey.reversed()
+  (ours, theirs, length) = (sections(survey), sections(turned), survey.pipe.length)
+  condition.reversing_mirrors_the_sections(survey)
+  prove every i, section in theirs { section.faces(ours[ours.size - 1 - i], length) }
+
+  if sections_with_reach(survey, reach) returns our_rows
+      and sections_with_reach(turned, reach) returns their_rows {
+    rows_have_counterparts(ours, theirs, our_rows, their_rows, length, reach)
+    rows_have_counterparts(theirs, ours, their_rows, our_rows, length, reach)
+    condition.counterparts_line_up(our_rows, their_rows, length)
+  }
+}
+
 fn joined(all: [Section], reach: Measure) -> List<Section> {
-  proved require are_chained(all)
-  claim are_rows_of(result, all, reach)
+  proved require are_chained(all), are_in_sequence(all)
+  claim are_rows_of(result, all, reach) and are_in_sequence(result)
   claim are_chained(result) and end_of(result) == end_of(all)
   claim every row in result { row.condition == :defective or all.has(row) }
   claim every section in all {
@@ -59,6 +87,11 @@ fn joined(all: [Section], reach: Measure) -> List<Section> {
   spec var first = 0
   for at, section in all {
     invariant are_chained(rows) and end_of(rows) == end_of(all[..at])
+    invariant are_in_sequence(rows)
+    invariant every row in rows {
+      every k in at..all.size { row.stretch.is_before(all[k].stretch) }
+    }
+
     invariant rows.is_empty() == (at == 0)
     invariant if at > 0 {
       0 <= first < at
@@ -179,34 +212,6 @@ spec fn are_rows_of(rows: [Section], all: [Section], reach: Measure) -> Bool {
       if is_row(all, first, last, reach) {
         any row in rows { spans(row, all[first], all[last]) }
       }
-    }
-  }
-}
-
-// Sections that are in order, and cover each sliver, each start where the last ended.
-proof fn leaves_no_gap(all: [Section], length: Distance) {
-  require every section in all { section.stretch.end <= length }
-  require every j in 0..all.size {
-    every i in 0..j { all[i].stretch.end <= all[j].stretch.start }
-  }
-
-  require every sliver in 0..length.units {
-    is_shown(all, sliver, :sound)
-      or is_shown(all, sliver, :defective)
-      or is_shown(all, sliver, :unseen)
-  }
-
-  claim are_chained(all) and end_of(all) == length
-
-  prove every at in 0..=all.size {
-    spec reached = end_of(all[..at])
-    reached == if at == all.size { length } else { all[at].stretch.start }
-  } by {
-    spec beyond = end_of(all[..at]).units
-    prove if beyond < length.units {
-      is_shown(all, beyond, :sound)
-        or is_shown(all, beyond, :defective)
-        or is_shown(all, beyond, :unseen)
     }
   }
 }
