@@ -113,7 +113,6 @@ export fn sections(survey: Survey) -> List<Section> {
     if is_touched(not_sound, at) { not is_sound_around(survey, at) }
   } by {
     if not is_covered(not_sound, at - 1) and not is_covered(not_sound, at) {
-      prove any joined in not_sound { joined.end.units == at }
       prove any gap in unseen { gap.end.units == at }
         or any section in defective { section.stretch.end.units == at }
     }
@@ -130,6 +129,8 @@ pub proof fn reversing_mirrors_the_sections(survey: Survey) {
   (ours, theirs, length) = (sections(survey), sections(turned), survey.pipe.length)
   reversing_gives_the_opposite(survey)
   sections_are_a_map(survey)
+
+  // The argument runs both ways, so it needs the same of the turned survey.
   sections_are_a_map(turned)
 
   prove every a in ours {

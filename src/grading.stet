@@ -1,7 +1,7 @@
 // Works out the highest grade at each place where defects overlap.
 
 import ./codes { Grade }
-import ./stretch { Stretch, are_separate, is_covered, is_inside_one, is_touched, is_unbroken }
+import ./stretch { Stretch, are_separate, is_covered, is_inside_one }
 
 // A stretch of pipe with a grade: an observation's, or the highest of several.
 pub data Graded { extent: Stretch, grade: Grade }
@@ -21,14 +21,8 @@ pub fn worst_parts(found: [Graded]) -> List<Graded> {
   // Each grade gets what's at least that bad, less what's worse.
   var parts = List<Graded>(), worse = List<Stretch>()
   for at, grade in worst_first {
+    // `worse` is the pipe of all the grades that are done.
     invariant joins(worse, found, 6 - at)
-    invariant are_apart(parts)
-    invariant every sliver: Int {
-      if is_covered(worse, sliver) {
-        any part in parts { part.extent.covers(sliver) }
-      }
-    }
-
     invariant every part in parts { part.grade > 5 - at and is_inside_one(worse, part.extent) }
     invariant every each in found {
       if each.grade > 5 - at { each.is_shown_by(parts) }
@@ -38,12 +32,6 @@ pub fn worst_parts(found: [Graded]) -> List<Graded> {
     layer = parts_between(as_bad, worse, found, grade)
     parts.append(layer)
     worse = as_bad
-
-    prove every each in worse {
-      if each.start == each.end {
-        any part in parts { part.extent == each }
-      }
-    }
 
     prove every each in found {
       if each.grade == grade { each.is_shown_by(parts) }
@@ -94,12 +82,6 @@ fn parts_between(
     if each.start == each.end {
       worse.has(each) or any part in result { part.extent == each }
     }
-  }
-
-  prove every at: Int {
-    if is_worst_around(found, grade, at) { is_unbroken(as_bad, worse, at) }
-  } by {
-    prove not is_covered(worse, at - 1) and not is_covered(worse, at)
   }
 
   stretch.cut_out(as_bad, worse).map(extent => Graded { extent, grade })

@@ -72,6 +72,7 @@ pub proof fn reversing_mirrors_the_rows(survey: Survey, reach: Measure) {
   }
 }
 
+// Joins each bridge to the sections on both sides of it.
 fn joined(all: [Section], reach: Measure) -> List<Section> {
   proved require are_chained(all), are_in_sequence(all)
   claim are_rows_of(result, all, reach) and are_in_sequence(result)
@@ -86,13 +87,13 @@ fn joined(all: [Section], reach: Measure) -> List<Section> {
   var rows = List<Section>()
   spec var first = 0
   for at, section in all {
+    // The rows so far cover just the sections that are done.
     invariant are_chained(rows) and end_of(rows) == end_of(all[..at])
-    invariant are_in_sequence(rows)
     invariant every row in rows {
       every k in at..all.size { row.stretch.is_before(all[k].stretch) }
     }
 
-    invariant rows.is_empty() == (at == 0)
+    // The last row began at section `first`, and may still grow. The others are finished.
     invariant if at > 0 {
       0 <= first < at
         and not continues(all, first, reach)
@@ -121,7 +122,6 @@ fn joined(all: [Section], reach: Measure) -> List<Section> {
       }
     }
 
-    invariant every row in rows { row.condition == :defective or all.has(row) }
     invariant every k in 0..at {
       all[k].condition == :sound or any row in rows { takes_in(row, all[k]) }
     }
@@ -142,8 +142,8 @@ fn joined(all: [Section], reach: Measure) -> List<Section> {
   rows
 }
 
-// Whether a section is sound pipe that joins the two beside it. Sound sections never meet, so any
-// other two defective sections have a third between them, or unseen pipe.
+// Whether a section is sound pipe that joins the two beside it. Only one sound section can lie
+// between two that join, since sound sections never meet, and unseen pipe has to stay unseen.
 fn is_bridge(all: [Section], at: Int, reach: Measure) -> Bool {
   if at <= 0 or at >= all.size - 1 { return false }
   (before, between, after) = (all[at - 1], all[at], all[at + 1])

@@ -22,12 +22,6 @@ spec fn are_opposite(ours: Survey, theirs: Survey) -> Bool {
 
 proof fn reversing_gives_the_opposite(survey: Survey) {
   claim are_opposite(survey, survey.reversed()) and are_opposite(survey.reversed(), survey)
-
-  turned = survey.reversed()
-  prove every i, each in survey.observations {
-    survey.grades()[i] == survey.grade_of(each)
-      and turned.grades()[i] == turned.grade_of(turned.observations[i])
-  }
 }
 
 // What `sections` claims of a section, in terms that read the same from either end.
@@ -71,8 +65,6 @@ proof fn sections_are_a_map(survey: Survey) {
     every sliver in section.stretch.start.units..section.stretch.end.units {
       section.is_true_of(survey, sliver)
     }
-  } by {
-    prove is_shown(all, sliver, section.condition)
   }
 
   prove every section in all {
@@ -81,7 +73,6 @@ proof fn sections_are_a_map(survey: Survey) {
     }
   } by {
     prove section.is_true_of(survey, at - 1) and section.is_true_of(survey, at)
-    prove section.stretch.covers(at - 1) and section.stretch.covers(at)
   }
 
   prove every sliver in 0..survey.pipe.length.units {
@@ -98,9 +89,6 @@ proof fn slivers_agree(ours: Survey, theirs: Survey, a: Section, b: Section, sli
   require are_opposite(ours, theirs), 0 <= sliver < ours.pipe.length.units
   require a.is_true_of(ours, sliver), b.is_true_of(theirs, ours.pipe.length.units - 1 - sliver)
   claim a.is_like(b)
-
-  prove if has_defect(ours, sliver) { ours.has_seen(sliver) }
-  prove has_defect(ours, sliver) == has_defect(theirs, ours.pipe.length.units - 1 - sliver)
 }
 
 // What parts two sections from one end does so from the other.
@@ -119,10 +107,12 @@ proof fn lengths_agree(ours: Survey, theirs: Survey, a: Section, b: Section) {
   claim a.faces(b, ours.pipe.length)
 
   slivers_agree(ours, theirs, a, b, a.stretch.start.units)
+
+  // Each of their four ends is an end from the other side too.
+  spots_agree(ours, theirs, a, b, length - b.stretch.end.units)
   spots_agree(ours, theirs, a, b, a.stretch.start.units)
   spots_agree(ours, theirs, a, b, a.stretch.end.units)
   spots_agree(ours, theirs, a, b, length - b.stretch.start.units)
-  spots_agree(ours, theirs, a, b, length - b.stretch.end.units)
 }
 
 // A defect that stands out from one end can't be in a longer section from the other.
@@ -138,12 +128,6 @@ proof fn points_agree(ours: Survey, theirs: Survey, a: Section, b: Section) {
   if b.stretch.start < b.stretch.end {
     prove b.is_true_of(theirs, min(at, b.stretch.end.units - 1))
   }
-
-  prove any each in theirs.observations {
-    theirs.grade_of(each) == b.grade
-      and each.extent().touches(at)
-      and (each.extent().start == each.extent().end) == (b.stretch.start == b.stretch.end)
-  }
 }
 
 proof fn has_counterpart(ours: Survey, theirs: Survey, a: Section, others: [Section]) {
@@ -155,17 +139,12 @@ proof fn has_counterpart(ours: Survey, theirs: Survey, a: Section, others: [Sect
 
   spec at = length.units - a.stretch.start.units
   if a.stretch.start < a.stretch.end {
-    prove any b in others { b.stretch.covers(at - 1) }
     prove every b in others {
       if b.stretch.covers(at - 1) { a.faces(b, length) }
     } by {
       lengths_agree(ours, theirs, a, b)
     }
   } else {
-    prove any each in theirs.observations {
-      theirs.grade_of(each) == a.grade and each.extent().faces(a.stretch, length)
-    }
-
     prove every b in others {
       if b.condition == :defective and b.stretch.touches(at) and not is_above(a.grade, b.grade) {
         a.faces(b, length)
@@ -191,9 +170,6 @@ pub proof fn counterparts_line_up(ours: [Section], theirs: [Section], length: Di
   decreases ours.size
 
   if ours.size > 0 {
-    prove theirs.size > 0 and ours[0].faces(theirs[theirs.size - 1], length)
     counterparts_line_up(ours[1..], theirs[..theirs.size - 1], length)
-  } else {
-    prove theirs.first() is none
   }
 }

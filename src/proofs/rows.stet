@@ -43,17 +43,7 @@ proof fn rows_agree(
 
   claim is_row(theirs, top - last, top - first, reach) and ours[first].is_like(ours[last])
 
-  prove every at: Int { bridges(theirs, at, reach) == bridges(ours, top - at, reach) } by {
-    if 0 < at < top {
-      prove ours[top - at].faces(theirs[at], length)
-      prove ours[top - at - 1].faces(theirs[at + 1], length)
-      prove ours[top - at + 1].faces(theirs[at - 1], length)
-    }
-  }
-
-  prove every at in top - last + 1..top - first + 1 { continues(theirs, at, reach) } by {
-    prove continues(ours, top + 1 - at, reach)
-  }
+  prove every at: Int { bridges(theirs, at, reach) == bridges(ours, top - at, reach) }
 
   keeps_its_grade(ours, first, last, reach)
 }
@@ -65,10 +55,7 @@ proof fn keeps_its_grade(all: [Section], first: Int, last: Int, reach: Measure) 
   claim bridges(all, last, reach) or all[first].is_like(all[last])
   decreases last
 
-  if first < last and not bridges(all, last, reach) {
-    prove continues(all, last, reach)
-    keeps_its_grade(all, first, last - 2, reach)
-  }
+  if first < last and not bridges(all, last, reach) { keeps_its_grade(all, first, last - 2, reach) }
 }
 
 proof fn rows_have_counterparts(
@@ -85,7 +72,6 @@ proof fn rows_have_counterparts(
     any b in their_rows { a.faces(b, length) }
   }
 
-  spec top = ours.size - 1
   prove every a in our_rows {
     every last in 0..ours.size {
       every first in 0..=last {
@@ -96,6 +82,5 @@ proof fn rows_have_counterparts(
     }
   } by {
     rows_agree(ours, theirs, length, reach, first, last)
-    prove any b in their_rows { spans(b, theirs[top - last], theirs[top - first]) }
   }
 }
