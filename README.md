@@ -160,6 +160,7 @@ A clock position is an hour, such as `03`, or a clockwise range, such as `10-02`
 - Without a list, no code is checked or turned around, and each counts as a defect. A slip such as
   `CLS1` passes for a code, "bends left" still says so when reversed, and a tap isn't sound.
 - A list is taken on trust. A defect that it grades 0 shows as sound.
+- With a reach, a section doesn't say which of its pipe is sound. Ask again with none to see that.
 - The time to combine grows with the square of how many of one code start within one tolerance: 20,000
   at the same spot in each log took 10 s, and 16,000 scattered within one tolerance took 30 s.
   Ordinary logs of 200,000 observations each took 0.6 s.
@@ -194,14 +195,20 @@ written, before each is spelled out. They take Stet's own libraries on trust.
   merged, with its grade, and none is made up. A merged one has both crews' remarks, at each end, but
   only the first crew's position, except that a running one takes the outer distance at each end.
 - **Unseen.** No part of the pipe that neither camera reached is in a sound section, whatever the
-  list says. `unseen()`, the unseen sections and the `UNSEEN` entries that are written each cover
-  exactly those parts.
+  list or the reach says. `unseen()`, the unseen sections and the `UNSEEN` entries that are written
+  each cover exactly those parts.
 - **Sections** run in order from one manhole to the other, with no gap or overlap. All of each defect
-  is in defective sections, and none of it is inside a sound one, even if it's at a single point.
-- **Grades.** Defects of a defective section's own grade cover all of it, and no worse one is inside
-  it. A defect of no length is reached by a section that's at least as bad. A section of no length
-  is graded above every longer defect that covers or touches its spot. Sound and unseen sections have
-  no grade, and nothing has one without a list.
+  is in defective sections, and none of it is inside a sound one, even if it's at a single point. A
+  reversed survey has the same sections, measured from the other end. All this holds with any reach.
+- **Grades.** With no reach, defects of a defective section's own grade cover all of it, and no worse
+  one is inside it. Defects of one grade that meet share a section, unless a worse one is at that
+  spot, and a feature splits none. A defect of no length is reached by a section that's at least as
+  bad. A section of no length is graded above every longer defect that covers or touches its spot.
+  Sound and unseen sections have no grade, and nothing has one without a list.
+- **A reach** joins two defective sections exactly when they have the same grade, and all that's
+  between them is one sound section that's no longer than the reach. Each defective section is then
+  inside one of its own grade, and nothing else changes. A reach of 0 changes nothing, and just the
+  negative ones are refused.
 - **Writing.** Entries are in order of distance. Each stretch that was seen has one `START` and one
   `STOP`, with just its own observations between them. Each observation is written once and no other
   is, and each running defect has a number of its own, with its `S` before its `F`.
@@ -215,8 +222,7 @@ written, before each is spelled out. They take Stet's own libraries on trust.
   position and remark. Reading the words of a list's line.
 - That a good log or list is accepted, a written log among them, and which line and problem a bad
   one is refused with.
-- That defects of one grade that meet share a section, and that a feature splits none.
-- Which reason is given when two surveys are refused.
+- Which reason is given when two surveys, or a reach, are refused.
 - The C++ wrapper and caller, by test/hosts.sh, and the calls behind `pipe()` and `observations()`.
 
 One lookup that only a bug could fail, of a header line's first word, is checked at run time. The
