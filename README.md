@@ -167,51 +167,55 @@ A clock position is an hour, such as `03`, or a clockwise range, such as `10-02`
 
 ## What's proved
 
-The proofs start at a log's or a list's entries, once each line has been read, and stop at the entries that are
-written, before each is spelled out. They take Stet's own libraries on trust.
+The proofs are about what a log's or a list's lines mean. Reading and writing the words on those lines
+is only tested, and so is the header, which gives the pipe's length. The proofs take Stet's own
+libraries on trust. Where they speak of a defect, they leave out features, which a list grades 0.
 
 - **Reading.** If a log is accepted, its survey has each observation in it once and no other, and
-  each `F` closes its own `S`. Just what's between a `START` and its `STOP` counts as seen, and
-  nothing that's marked `UNSEEN` does.
+  each `F` closes its own `S`. Pipe counts as seen exactly when it's between a `START` and its `STOP`,
+  and never when it's marked `UNSEEN`.
 - **The list.** If one is accepted, it has what each line says and no other code, and each code's
   opposite names it back with the same grade. Every code in a survey is in its list, if it has one,
-  and `grades()` gives the listed grades. Below, what's graded 0 isn't a defect.
+  and `grades()` gives the listed grades.
 - **Open defects.** One that's still open at its run's `STOP` is read as if an `F` with no clock
   position and no remark stood there. No pipe that a running defect covers is in a sound section, of
   its own survey or of a combined one.
 - **Reversing** a survey twice restores all of it exactly, codes included. Reversing it once measures
   each distance from the other end, mirrors each clock position, puts each code's listed opposite in
   its place, and changes no grade.
-- **Refusing.** Two surveys are refused exactly when they aren't of one pipe, with one length and
-  unit, from its opposite ends, or their lists differ, or the tolerance is negative. If you give a
-  length, theirs may differ, but yours has to be above 0, and no run may end beyond it.
+- **Refusing.** Two surveys combine exactly when they're of one pipe, from its opposite ends, with the
+  same length, unit and list, and the tolerance isn't negative. If you give a length, theirs may
+  differ, but yours has to be above 0, and no run may end beyond it.
 - **A given length** has the same result as if both surveys had had that length, with their distances
-  as written. So the next three hold with one too, for a pipe of that length.
+  as written. The other rules then hold for a pipe of that length, whether or not it's the true one.
 - **Merging.** Two observations merge only when, with the second turned around, their codes agree,
   their distances and clock positions are within the tolerance at both ends, and no unseen stretch
   lies between them. Two that could merge do, unless one of them merged with another that's closer,
   or as close and earlier in its log.
 - **Nothing lost.** Each observation of either survey is in the combined one exactly once, alone or
-  merged, with its grade, and none is made up. A merged one has both crews' remarks, at each end, but
-  only the first crew's position, except that a running one takes the outer distance at each end.
+  merged, with its grade, and none is made up. A merged one has both crews' remarks and the first
+  crew's clock position. A merged running defect covers both crews' stretches. A merged point is at
+  the first crew's distance, so the rules below don't keep the second crew's spot from being sound.
 - **Unseen.** No part of the pipe that neither camera reached is in a sound section, whatever the
   list or the reach says. `unseen()`, the unseen sections and the `UNSEEN` entries that are written
   each cover exactly those parts.
 - **Sections** run in order from one manhole to the other, with no gap or overlap. All of each defect
   is in defective sections, and none of it is inside a sound one, even if it's at a single point. A
   reversed survey has the same sections, measured from the other end. All this holds with any reach.
-- **Grades.** With no reach, defects of a defective section's own grade cover all of it, and no worse
-  one is inside it. Defects of one grade that meet share a section, unless a worse one is at that
-  spot, and a feature splits none. A defect of no length is reached by a section that's at least as
-  bad. A section of no length is graded above every longer defect that covers or touches its spot.
-  Sound and unseen sections have no grade, and nothing has one without a list.
+- **Grades.** With no reach, each part of a defective section has a defect of that section's grade,
+  and none worse. Defects of one grade that meet share a section, unless a worse one is at that spot.
+  A feature splits no section. Sound and unseen sections have no grade, and nothing has one without a
+  list.
+- **A defect at a single point** is in, or at an end of, a defective section of at least its grade.
+  It gets a section of no length only if it's graded above every longer defect that covers or touches
+  its spot.
 - **A reach** joins two defective sections exactly when they have the same grade, and all that's
-  between them is one sound section that's no longer than the reach. Each defective section is then
-  inside one of its own grade, and nothing else changes. A reach of 0 changes nothing, and just the
-  negative ones are refused.
+  between them is one sound section that's no longer than the reach. The three become one defective
+  section of that grade, and nothing else changes. A reach of 0 changes nothing, and only a negative
+  one is refused.
 - **Writing.** Entries are in order of distance. Each stretch that was seen has one `START` and one
-  `STOP`, with just its own observations between them. Each observation is written once and no other
-  is, and each running defect has a number of its own, with its `S` before its `F`.
+  `STOP`, with just its own observations between them. Each observation is written once, and none is
+  made up. Each running defect has a number of its own, with its `S` before its `F`.
 - **No hang.** Every loop in the library ends, and none of its indexes or sums goes out of range.
   That doesn't say how long a call takes.
 
