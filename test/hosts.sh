@@ -10,9 +10,17 @@ compile() {
 
 # The sanitizers catch a value that the wrapper leaks or frees twice.
 sanitize="-fsanitize=address,undefined -fno-sanitize-recover=all"
-cc $sanitize -c dist/c/sewerlog_rt.c -o dist/sewerlog_rt.o
+cc $sanitize -fPIC -c dist/c/sewerlog_rt.c -o dist/sewerlog_rt.o
 compile $sanitize hosts/cpp/tests.cpp dist/sewerlog_rt.o -o dist/tests
 dist/tests
+
+# One program of three modules, each linked with its own copy of the library.
+module="$sanitize -fvisibility=hidden -fPIC hosts/cpp/module.cpp dist/sewerlog_rt.o"
+compile $module -DMODULE=in_shared_library -shared -o dist/libshared.so
+compile $module -DMODULE=in_plugin -shared -o dist/plugin.so
+compile $module -DMODULE=in_executable hosts/cpp/module_tests.cpp dist/libshared.so -ldl \
+  -o dist/module_tests
+dist/module_tests dist/plugin.so
 
 compile hosts/cpp/sewer.cpp -o dist/sewer
 
