@@ -25,6 +25,8 @@
    overlap.
 10. **Either end.** With any reach, a reversed survey has the same sections, measured from the other
     end.
+11. **Any module.** A survey or a list gives the same answers in whichever module of a program it's
+    used.
 
 ## Other rules
 - A combined log is measured from the first log's manhole.

@@ -132,6 +132,10 @@ for (const auto &section : survey.sections()) {
 of the list, and so do those reversed or combined from it, so you may let the list go. Two surveys
 are refused unless their lists have the same codes, grades and opposites, or neither has a list.
 
+A survey or a list may be handed between a program's executable, shared libraries and plugins, even
+if each links its own copy of the same build. If you call `sewerlog_use_allocator`, give each copy the
+same allocator.
+
 ## The log format
 
 A log is UTF-8, and its lines end in LF or CR LF. It begins with the four headers above, in any
@@ -228,6 +232,8 @@ libraries on trust. Where they speak of a defect, they leave out features, which
   one is refused with.
 - Which reason is given when two surveys, or a reach, are refused.
 - The C++ wrapper and caller, by test/hosts.sh, and the calls behind `pipe()` and `observations()`.
+- That a survey or a list gives the same answers in every module of a program. The compiler also
+  checks that neither holds a `Map` or a `Set`, which only the module that filled it could search.
 
 One lookup that only a bug could fail, of a header line's first word, is checked at run time. The
 wrapper throws `std::runtime_error` for that, and if the library runs out of memory. Your surveys are

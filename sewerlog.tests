@@ -40,11 +40,11 @@ test "the header that's kept names the same pipe, in the same unit" {
 // Each module of a C++ program may have its own copy of the library, and each copy hashes with its
 // own random seed. So a Map or a Set that one made is unreadable to the others. This only compiles
 // for a type that holds neither, at any depth, since they can't be keys.
-fn reads_the_same_in_any_module<T: Key>(_value: T) {}
+fn reads_the_same_in_any_module<T: Key>(_value: T) -> Bool { true }
 
 test "nothing that C++ can hand to another module holds a hash table" {
   whole = combining.combine(from_a(""), from_b(""), Tolerance { distance: 0, hours: 0 })
-  reads_the_same_in_any_module(codes.parse_codes(""))
-  reads_the_same_in_any_module(whole.survey)
-  reads_the_same_in_any_module(whole)
+  expect reads_the_same_in_any_module(codes.parse_codes(""))
+  expect reads_the_same_in_any_module(whole.survey)
+  expect reads_the_same_in_any_module(whole)
 }

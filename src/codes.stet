@@ -1,5 +1,6 @@
 // The county's list of codes, with each one's grade and opposite.
 
+import fnv
 import ./entry { is_code }
 import ./line { Line, content_lines }
 import ./problem { BadLog, Problem }
@@ -11,11 +12,88 @@ pub type Grade = i16 where 0 <= it <= 5
 // The opposite is what a camera from the other end would call the same thing.
 pub data Listing { code: Text, grade: Grade, opposite: Text }
 
-// Two lists are equal if they have the same listings, in any order.
-pub type CodeList { pub readonly listings: Map<Text, Listing> }
-  claim every code, each in @listings {
-    each.code == code and @listings.get(each.opposite) == each.reversed()
+// This isn't a Map, which only the module of a C++ program that filled it could search. The
+// listings are sorted by a fixed hash and then by code, whatever the order of their lines.
+pub type CodeList {
+  pub readonly listings: List<Listing>,
+  starts: List<Size>,  // Where each bucket starts in `listings`, and then where the last ends.
+}
+  claim every each in @listings { @listings.has(each.reversed()) }
+  claim are_in_order(@listings) and @starts.size == @listings.size + 2
+  claim every bucket, start in @starts { is_start_of(bucket, start, @listings) }
+
+// There's one more bucket than there are listings, so that an empty list has one too.
+fn bucket_of(code: Str, list_size: Size) -> Int {
+  claim 0 <= result <= list_size
+
+  Int(fnv.hash_32(code.bytes)) % (list_size + 1)
+}
+
+spec fn comes_before(a: Listing, b: Listing, list_size: Size) -> Bool {
+  (ours, theirs) = (bucket_of(a.code, list_size), bucket_of(b.code, list_size))
+  ours < theirs or (ours == theirs and a.code < b.code)
+}
+
+spec fn are_in_order(all: [Listing]) -> Bool {
+  every j in 0..all.size {
+    every i in 0..j { comes_before(all[i], all[j], all.size) }
   }
+}
+
+spec fn is_start_of(bucket: Int, start: Int, all: [Listing]) -> Bool {
+  start <= all.size
+    and every i, each in all { (i < start) == (bucket_of(each.code, all.size) < bucket) }
+}
+
+fn CodeList.new(take listings: List<Listing>) -> CodeList {
+  proved require every each in listings { listings.has(each.reversed()) }
+  proved require every j in 0..listings.size {
+    every i in 0..j { listings[i].code != listings[j].code }
+  }
+
+  claim is_permutation(result.listings, old listings)
+
+  size = listings.size
+  listings.sort_by(each => (bucket_of(each.code, size), each.code[..]))
+
+  var starts = List<Size>()
+  for at, each in listings {
+    invariant starts.size == if at == 0 { 0 } else { bucket_of(listings[at - 1].code, size) + 1 }
+    invariant every bucket, start in starts { is_start_of(bucket, start, listings) }
+
+    starts.grow_to(bucket_of(each.code, size) + 1, at)
+  }
+
+  starts.grow_to(size + 2, size)
+  CodeList { listings, starts }
+}
+
+// Returns a code's listing. The search is binary, so it's quick even if many codes share a bucket.
+pub fn CodeList.get(self, code: Str) -> read Listing? {
+  claim if result is some(found) { found.code == code and @listings.has(found) }
+  claim every each in @listings {
+    if each.code == code { result == each }
+  }
+
+  bucket = bucket_of(code, @listings.size)
+  near = @listings[@starts[bucket]..@starts[bucket + 1]]
+  nearest = try near.get(near.partition_point(each => each.code < code))
+  if nearest.code == code { nearest } else { none }
+}
+
+// Two surveys combine only if their lists are equal, so that mustn't depend on the order of lines.
+pub proof fn lists_of_the_same_listings_are_equal(a: CodeList, b: CodeList) {
+  require is_permutation(a.listings, b.listings)
+  claim a == b
+
+  same_members_sorted(a.listings, b.listings, (x, y) => comes_before(x, y, a.listings.size))
+  prove every bucket, start in a.starts { start == b.starts[bucket] } by {
+    spec between = min(start, b.starts[bucket])
+    prove if between < a.listings.size {
+      (between < start) == (bucket_of(a.listings[between].code, a.listings.size) < bucket)
+    }
+  }
+}
 
 pub spec fn Listing.reversed(self) -> Listing {
   Listing { code: @opposite, grade: @grade, opposite: @code }
@@ -23,14 +101,14 @@ pub spec fn Listing.reversed(self) -> Listing {
 
 // Whether a log may have this code. With no list, it may have any.
 pub fn allows(list: CodeList?, code: Str) -> Bool {
-  if list is some(given) { given.listings.has(code) } else { true }
+  if list is some(given) { given.get(code) is not none } else { true }
 }
 
 // Returns what a camera from the other end would call a code. With no list, that's the same code.
 pub fn opposite_of(list: CodeList?, code: Str) -> Text {
   proved require allows(list, code)
 
-  if list is some(given) { given.listings[code].opposite } else { code }
+  if list is some(given) { (given.get(code) else never).opposite } else { code }
 }
 
 // Reads a list of codes, or says which line is wrong. Any bytes are safe to pass.
@@ -38,7 +116,7 @@ export fn parse_codes(list: [u8]) -> CodeList fails BadLog {
   // The list has what each line says, and nothing else.
   claim if succeeds {
     content_lines(list) returns all and result.listings.size == all.size and every line in all {
-      Listing.read(line.text) returns due and result.listings.get(due.code) == due
+      Listing.read(line.text) returns due and result.get(due.code) == due
     }
   }
 
@@ -68,7 +146,7 @@ export fn parse_codes(list: [u8]) -> CodeList fails BadLog {
     }
   }
 
-  CodeList { listings }
+  CodeList.new(listings.values())
 }
 
 // Reads a line such as "LL 0 LR". A code with no opposite is its own.

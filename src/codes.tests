@@ -1,6 +1,6 @@
 import ./samples { codes_of, county_list }
 
-fn listed(list: Str, code: Str) -> Listing? { codes_of(list).listings.get(code) }
+fn listed(list: Str, code: Str) -> Listing? { codes_of(list).get(code) }
 
 test "a code has its grade, and is its own opposite unless it names another" {
   expect listed(county_list, "OB") == Listing { code: "OB", grade: 5, opposite: "OB" }
@@ -45,4 +45,17 @@ test refusal {
   "A 1 B | B 1 C | C 1 A"                 => "1 one_way_opposite"
   "A 1 B | B 1 A | # odd | C 1 A | D 1 E" => "4 one_way_opposite"
   "LL 0 LR | LR 1 LL"                     => "1 unequal_grades"
+}
+
+type Number = Int where 0 <= it < 40
+
+test "a list finds just its own codes, whatever the order of its lines" (drawn: List<Number>) {
+  numbers = Set.of(drawn).keys()
+  lines = numbers.map(number => "C{number} {number % 6}")
+  list = parse_codes(lines.join("\n"))
+  expect list == parse_codes(lines.sorted().join("\n"))
+  for number in 0..40 {
+    due: Grade? = if numbers.has(number) { Grade.of(number % 6) } else { none }
+    expect list.get("C{number}")?.grade == due
+  }
 }

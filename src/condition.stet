@@ -199,7 +199,7 @@ fn defective_sections(survey: Survey) -> List<Section> {
 
   found = survey.observations.map(each => Graded {
     extent: each.extent(),
-    grade: list.listings[each.code].grade,
+    grade: (list.get(each.code) else never).grade,
   })
 
   prove every i, each in survey.observations {

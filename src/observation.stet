@@ -59,7 +59,7 @@ pub spec fn Observation.faces(
   length: Distance,
   codes: CodeList?,
 ) -> Bool {
-  due = if codes is some(list) { list.listings.get(other.code)?.opposite } else { other.code }
+  due = if codes is some(list) { list.get(other.code)?.opposite } else { other.code }
   due == @code
     and @is_running() == other.is_running()
     and @start.faces(other.last(), length)

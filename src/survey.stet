@@ -58,7 +58,7 @@ pub spec fn Survey.has_seen(self, sliver: Int) -> Bool { is_covered(@seen, slive
 
 // Returns the grade of one of the survey's observations, or none if the survey has no list.
 pub fn Survey.grade_of(self, observation: Observation) -> Grade? {
-  @codes?.listings.get(observation.code)?.grade
+  @codes?.get(observation.code)?.grade
 }
 
 // Returns each observation's grade, at the same index. With no list of codes, none has one.
@@ -66,7 +66,7 @@ export fn Survey.grades(self) -> List<Grade?> {
   claim result.size == @observations.size
   claim every i, each in @observations {
     if @codes is some(list) {
-      list.listings.get(each.code) is some(listing) and result[i] == listing.grade
+      list.get(each.code) is some(listing) and result[i] == listing.grade
     } else {
       result[i] is none
     }
