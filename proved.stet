@@ -1,7 +1,8 @@
 // Rules that span several of the library's calls.
 
 import ./src/combining { combine, combine_with_length }
-import ./src/condition { has_defect, is_defect, sections }
+import ./src/condition { sections }
+import ./src/findings { has_defect, is_defect }
 import ./src/observation { Observation }
 import ./src/stretch { Measure }
 import ./src/survey { Survey }

@@ -3,8 +3,8 @@
 part proofs/condition
 
 import ./codes { Grade }
+import ./findings { Defect, Findings, has_defect }
 import ./grading { Graded, worst_parts }
-import ./observation { Observation }
 import ./stretch { Distance, Stretch, are_in_order, is_covered, is_inside_one, is_touched }
 import ./survey { Survey }
 
@@ -23,19 +23,31 @@ export fn sections(survey: Survey) -> List<Section> {
     is_shown(result, sliver, :sound) == (survey.has_seen(sliver) and not has_defect(survey, sliver))
   }
 
-  claim every sliver in 0..survey.pipe.length.units {
-    is_shown(result, sliver, :unseen) == not survey.has_seen(sliver)
+  // **Grades,** and all else that `sections_of` claims.
+  claim result == sections_of(Findings.of(survey))
+
+  sections_of(Findings.of(survey))
+}
+
+pub fn sections_of(found: Findings) -> List<Section> {
+  // **Unseen.** Pipe is sound only where a camera went, and no defect runs.
+  claim every sliver in 0..found.length.units {
+    is_shown(result, sliver, :sound) == (found.has_seen(sliver) and not found.has_defect(sliver))
   }
 
-  claim every sliver in 0..survey.pipe.length.units {
-    is_shown(result, sliver, :defective) == has_defect(survey, sliver)
+  claim every sliver in 0..found.length.units {
+    is_shown(result, sliver, :unseen) == not found.has_seen(sliver)
+  }
+
+  claim every sliver in 0..found.length.units {
+    is_shown(result, sliver, :defective) == found.has_defect(sliver)
   }
 
   // **Grades.** A defective section has the highest grade of the defects there, and no other has
   // one.
   claim every section in result {
     if section.condition == :defective {
-      section.shows_the_worst(survey)
+      section.shows_the_worst(found)
     } else {
       section.grade is none
     }
@@ -43,23 +55,19 @@ export fn sections(survey: Survey) -> List<Section> {
 
   // Each defect is on the map and is inside no sound section, even if it's at a single point. With
   // no list, nothing splits it.
-  claim every each in survey.observations {
-    if is_defect(survey, each) { is_on_the_map(result, each.extent(), survey.grade_of(each)) }
-  }
+  claim every each in found.defects { is_on_the_map(result, each.extent, each.grade) }
 
-  claim if survey.codes is none {
-    every each in survey.observations {
+  claim if not found.is_graded {
+    every each in found.defects {
       any section in result {
-        section.condition == :defective and section.stretch.contains(each.extent())
+        section.condition == :defective and section.stretch.contains(each.extent)
       }
     }
   }
 
-  claim every each in survey.observations {
-    if is_defect(survey, each) {
-      every section in result {
-        section.condition == :defective or section.stretch.is_clear_of(each.extent())
-      }
+  claim every each in found.defects {
+    every section in result {
+      section.condition == :defective or section.stretch.is_clear_of(each.extent)
     }
   }
 
@@ -67,33 +75,33 @@ export fn sections(survey: Survey) -> List<Section> {
   claim every section in result {
     section.stretch.start < section.stretch.end
       or (section.condition == :defective
-        and any each in survey.observations { each.extent().end == section.stretch.end })
+        and any each in found.defects { each.extent.end == section.stretch.end })
   }
 
   // One section ends, and the next starts, just where something about the pipe changes.
-  claim every section in result { section.is_whole(survey) }
+  claim every section in result { section.is_whole(found) }
   claim every section in result {
-    section.condition != :unseen or section.stretch.is_clear_of_all(survey.seen)
+    section.condition != :unseen or section.stretch.is_clear_of_all(found.seen)
   }
 
   // With the claims on slivers, these leave no gap or overlap between one manhole and the other.
-  claim every section in result { section.stretch.end <= survey.pipe.length }
+  claim every section in result { section.stretch.end <= found.length }
   claim are_in_sequence(result)
 
-  unseen = survey.unseen()
-  defective = defective_sections(survey)
+  unseen = stretch.gaps(found.seen, found.length)
+  defective = defective_sections(found)
   not_sound = stretch.union(unseen + defective.map(section => section.stretch))
-  sound = stretch.gaps(not_sound, survey.pipe.length)
+  sound = stretch.gaps(not_sound, found.length)
 
   prove every section in defective {
     every gap in unseen { section.stretch.is_clear_of(gap) }
   } by {
-    lies_on_defects(section, survey, gap)
+    lies_on_defects(section, found, gap)
   }
 
   prove every section in defective { is_inside_one(not_sound, section.stretch) }
   prove every sliver: Int {
-    is_shown(defective, sliver, :defective) == has_defect(survey, sliver)
+    is_shown(defective, sliver, :defective) == found.has_defect(sliver)
   }
 
   prove every sliver: Int {
@@ -101,16 +109,14 @@ export fn sections(survey: Survey) -> List<Section> {
       == (is_covered(unseen, sliver) or is_shown(defective, sliver, :defective))
   }
 
-  prove every each in survey.observations {
-    every gap in sound {
-      if is_defect(survey, each) { gap.is_clear_of(each.extent()) }
-    }
+  prove every each in found.defects {
+    every gap in sound { gap.is_clear_of(each.extent) }
   } by {
-    clear_of_what_is_shown(defective, each.extent(), survey.grade_of(each), gap)
+    clear_of_what_is_shown(defective, each.extent, each.grade, gap)
   }
 
   prove every at: Int {
-    if is_touched(not_sound, at) { not is_sound_around(survey, at) }
+    if is_touched(not_sound, at) { not is_sound_around(found, at) }
   } by {
     if not is_covered(not_sound, at - 1) and not is_covered(not_sound, at) {
       prove any gap in unseen { gap.end.units == at }
@@ -125,27 +131,8 @@ pub proof fn reversing_mirrors_the_sections(survey: Survey) {
   // **Either end.**
   claim are_mirrored(sections(survey), sections(survey.reversed()), survey.pipe.length)
 
-  turned = survey.reversed()
-  (ours, theirs, length) = (sections(survey), sections(turned), survey.pipe.length)
   reversing_gives_the_opposite(survey)
-  sections_are_a_map(survey)
-
-  // The argument runs both ways, so it needs the same of the turned survey.
-  sections_are_a_map(turned)
-
-  prove every a in ours {
-    any b in theirs { a.faces(b, length) }
-  } by {
-    has_counterpart(survey, turned, a, theirs)
-  }
-
-  prove every b in theirs {
-    any a in ours { b.faces(a, length) }
-  } by {
-    has_counterpart(turned, survey, b, ours)
-  }
-
-  counterparts_line_up(ours, theirs, length)
+  opposites_have_mirrored_sections(Findings.of(survey), Findings.of(survey.reversed()))
 }
 
 // A gap that no section reaches into has none of a defect that's on the map.
@@ -158,10 +145,10 @@ proof fn clear_of_what_is_shown(all: [Section], extent: Stretch, grade: Grade?, 
   prove not (gap.covers(shared) and extent.covers(shared))
 }
 
-// A defective section reaches into no gap that's clear of all the observations.
-proof fn lies_on_defects(section: Section, survey: Survey, gap: Stretch) {
-  require gap.start < gap.end, section.shows_the_worst(survey)
-  require every each in survey.observations { gap.is_clear_of(each.extent()) }
+// A defective section reaches into no gap that's clear of all the defects.
+proof fn lies_on_defects(section: Section, found: Findings, gap: Stretch) {
+  require gap.start < gap.end, section.shows_the_worst(found)
+  require every each in found.defects { gap.is_clear_of(each.extent) }
   claim section.stretch.is_clear_of(gap)
 
   spec shared = max(gap.start.units, section.stretch.start.units)
@@ -169,48 +156,43 @@ proof fn lies_on_defects(section: Section, survey: Survey, gap: Stretch) {
 }
 
 // Returns just the defective sections, in any order.
-fn defective_sections(survey: Survey) -> List<Section> {
+fn defective_sections(found: Findings) -> List<Section> {
   claim every section in result {
-    section.condition == :defective and section.shows_the_worst(survey)
+    section.condition == :defective and section.shows_the_worst(found)
   }
 
-  claim every section in result { section.is_whole(survey) }
+  claim every section in result { section.is_whole(found) }
   claim every section in result {
-    any each in survey.observations { section.stretch.end <= each.extent().end }
+    any each in found.defects { section.stretch.end <= each.extent.end }
   }
 
   claim every j in 0..result.size {
     every i in 0..j { result[i].stretch.is_apart_from(result[j].stretch) }
   }
 
-  claim every each in survey.observations {
-    if is_defect(survey, each) { is_on_the_map(result, each.extent(), survey.grade_of(each)) }
-  }
+  claim every each in found.defects { is_on_the_map(result, each.extent, each.grade) }
 
-  claim if survey.codes is none {
-    every each in survey.observations {
-      any section in result { section.stretch.contains(each.extent()) }
+  claim if not found.is_graded {
+    every each in found.defects {
+      any section in result { section.stretch.contains(each.extent) }
     }
   }
 
   // With no list all defects are alike, so one pass joins them.
-  list = survey.codes
-    else return labeled(stretch.union(survey.observations.map(each => each.extent())), :defective)
-
-  found = survey.observations.map(each => Graded {
-    extent: each.extent(),
-    grade: (list.get(each.code) else never).grade,
-  })
-
-  prove every i, each in survey.observations {
-    found[i].extent == each.extent() and survey.grade_of(each) == found[i].grade
+  if not found.is_graded {
+    return labeled(stretch.union(found.defects.map(each => each.extent)), :defective)
   }
 
-  prove every part in worst_parts(found) {
+  graded = found.defects.map(each => Graded { extent: each.extent, grade: each.grade else never })
+  prove every i, each in found.defects {
+    graded[i].extent == each.extent and each.grade == graded[i].grade
+  }
+
+  prove every part in worst_parts(graded) {
     part.extent.start == part.extent.end or part.extent.covers(part.extent.end.units - 1)
   }
 
-  worst_parts(found)
+  worst_parts(graded)
     .map(part => Section { stretch: part.extent, condition: :defective, grade: part.grade })
 }
 
@@ -279,79 +261,59 @@ pub spec fn is_shown(all: [Section], sliver: Int, condition: Condition) -> Bool 
   }
 }
 
-// With no list, every observation is a defect.
-pub spec fn is_defect(survey: Survey, each: Observation) -> Bool { survey.grade_of(each) != 0 }
-
-pub spec fn has_defect(survey: Survey, sliver: Int) -> Bool {
-  any each in survey.observations { is_defect(survey, each) and each.extent().covers(sliver) }
-}
-
 // With no list there are no grades, and no defect is above another.
 spec fn is_above(grade: Grade?, other: Grade?) -> Bool {
   grade is some(ours) and other is some(theirs) and ours > theirs
 }
 
 // Whether defects of the section's own grade cover all of it, and nothing worse is inside it.
-spec fn Section.shows_the_worst(self, survey: Survey) -> Bool {
+spec fn Section.shows_the_worst(self, found: Findings) -> Bool {
   @grade != 0
-    and (@grade is none) == (survey.codes is none)
-    and every each in survey.observations {
-      if is_above(survey.grade_of(each), @grade) { each.extent().is_clear_of(@stretch) }
+    and (@grade is none) == not found.is_graded
+    and every each in found.defects {
+      if is_above(each.grade, @grade) { each.extent.is_clear_of(@stretch) }
     }
     and every sliver: Int {
       if @stretch.covers(sliver) {
-        any each in survey.observations {
-          survey.grade_of(each) == @grade and each.extent().covers(sliver)
-        }
+        any each in found.defects { each.grade == @grade and each.extent.covers(sliver) }
       }
     }
-    and if @stretch.start == @stretch.end { @stands_out(survey) }
+    and if @stretch.start == @stretch.end { @stands_out(found) }
 }
 
 // Whether a section of no length has a defect of its own, and is above all else that's at its spot.
-spec fn Section.stands_out(self, survey: Survey) -> Bool {
-  any each in survey.observations {
-    survey.grade_of(each) == @grade and each.extent() == @stretch
-  }
-    and every each in survey.observations {
-      if each.extent().contains(@stretch) {
-        is_above(@grade, survey.grade_of(each))
-          or (survey.grade_of(each) == @grade and each.extent() == @stretch)
+spec fn Section.stands_out(self, found: Findings) -> Bool {
+  any each in found.defects { each.grade == @grade and each.extent == @stretch }
+    and every each in found.defects {
+      if each.extent.contains(@stretch) {
+        is_above(@grade, each.grade) or (each.grade == @grade and each.extent == @stretch)
       }
     }
 }
 
 // Whether a section goes as far as it can, both ways.
-spec fn Section.is_whole(self, survey: Survey) -> Bool {
-  not @runs_past(survey, @stretch.start.units) and not @runs_past(survey, @stretch.end.units)
+spec fn Section.is_whole(self, found: Findings) -> Bool {
+  not @runs_past(found, @stretch.start.units) and not @runs_past(found, @stretch.end.units)
 }
 
 // Whether the pipe is like this section on both sides of a spot, with nothing there to part it.
-spec fn Section.runs_past(self, survey: Survey, at: Int) -> Bool {
+spec fn Section.runs_past(self, found: Findings, at: Int) -> Bool {
   match @condition {
-    :sound => is_sound_around(survey, at)
-    :defective => is_graded_around(survey, @grade, at)
-    :unseen => 0 < at < survey.pipe.length.units and not is_touched(survey.seen, at)
+    :sound => is_sound_around(found, at)
+    :defective => is_graded_around(found, @grade, at)
+    :unseen => 0 < at < found.length.units and not is_touched(found.seen, at)
   }
 }
 
-spec fn is_sound_around(survey: Survey, at: Int) -> Bool {
-  survey.has_seen(at - 1) and survey.has_seen(at) and every each in survey.observations {
-    not (is_defect(survey, each) and each.extent().touches(at))
-  }
+spec fn is_sound_around(found: Findings, at: Int) -> Bool {
+  found.has_seen(at - 1)
+    and found.has_seen(at)
+    and every each in found.defects { not each.extent.touches(at) }
 }
 
-spec fn is_graded_around(survey: Survey, grade: Grade?, at: Int) -> Bool {
-  has_grade(survey, grade, at - 1)
-    and has_grade(survey, grade, at)
-    and every each in survey.observations {
-      not (is_above(survey.grade_of(each), grade) and each.extent().touches(at))
-    }
-}
-
-spec fn has_grade(survey: Survey, grade: Grade?, sliver: Int) -> Bool {
-  any each in survey.observations {
-    survey.grade_of(each) == grade and each.extent().covers(sliver)
+spec fn is_graded_around(found: Findings, grade: Grade?, at: Int) -> Bool {
+  found.has_grade(grade, at - 1) and found.has_grade(grade, at) and every each in found.defects {
+    not (is_above(each.grade, grade) and each.extent.touches(at))
   }
 }
 

@@ -2,80 +2,130 @@
 
 part of condition
 
-// Whether two surveys have the same runs and defects, from opposite ends.
-spec fn are_opposite(ours: Survey, theirs: Survey) -> Bool {
-  length = ours.pipe.length
-  theirs.pipe.length == length
-    and (ours.codes is none) == (theirs.codes is none)
-    and ours.observations.size == theirs.observations.size
-    and every i, each in ours.observations {
-      each.extent().faces(theirs.observations[i].extent(), length)
-        and ours.grade_of(each) == theirs.grade_of(theirs.observations[i])
-    }
+// Whether two surveys found the same runs, and each grade in the same places, from opposite ends.
+pub spec fn are_opposite(ours: Findings, theirs: Findings) -> Bool {
+  length = ours.length.units
+  theirs.length == ours.length
     and every sliver: Int {
-      ours.has_seen(sliver) == theirs.has_seen(length.units - 1 - sliver)
+      ours.has_seen(sliver) == theirs.has_seen(length - 1 - sliver)
     }
     and every at: Int {
-      is_touched(ours.seen, at) == is_touched(theirs.seen, length.units - at)
+      is_touched(ours.seen, at) == is_touched(theirs.seen, length - at)
     }
+    and is_found_in(ours, theirs)
+    and is_found_in(theirs, ours)
 }
 
-proof fn reversing_gives_the_opposite(survey: Survey) {
-  claim are_opposite(survey, survey.reversed()) and are_opposite(survey.reversed(), survey)
-}
-
-// What `sections` claims of a section, in terms that read the same from either end.
-spec fn Section.belongs_to(self, survey: Survey) -> Bool {
-  @stretch.end <= survey.pipe.length
-    and @is_whole(survey)
-    and every at in @stretch.start.units + 1..@stretch.end.units { @runs_past(survey, at) }
-    and every sliver in @stretch.start.units..@stretch.end.units { @is_true_of(survey, sliver) }
-    and if @stretch.start == @stretch.end {
-      @condition == :defective and @grade != 0 and @stands_out(survey)
+// Whether all of each of our defects has its grade in their findings, which are from the other end.
+pub spec fn is_found_in(ours: Findings, theirs: Findings) -> Bool {
+  length = ours.length.units
+  every each in ours.defects {
+    every sliver: Int {
+      if each.extent.covers(sliver) { theirs.has_grade(each.grade, length - 1 - sliver) }
     }
-}
-
-spec fn Section.is_true_of(self, survey: Survey, sliver: Int) -> Bool {
-  match @condition {
-    :sound => @grade is none and survey.has_seen(sliver) and not has_defect(survey, sliver)
-    :unseen => @grade is none and not survey.has_seen(sliver)
-    :defective => @grade != 0
-      and has_grade(survey, @grade, sliver)
-      and every each in survey.observations {
-        not (is_above(survey.grade_of(each), @grade) and each.extent().covers(sliver))
+      and every at: Int {
+        if each.extent.touches(at) { theirs.has_grade_at(each.grade, length - at) }
       }
   }
 }
 
-spec fn is_map_of(all: [Section], survey: Survey) -> Bool {
-  every section in all { section.belongs_to(survey) }
-    and every sliver in 0..survey.pipe.length.units {
-      any section in all { section.stretch.covers(sliver) }
-    }
-    and every each in survey.observations {
-      if is_defect(survey, each) { is_on_the_map(all, each.extent(), survey.grade_of(each)) }
+// Whether each of our defects is one of theirs, measured from the other end.
+pub spec fn has_counterparts(ours: Findings, theirs: Findings) -> Bool {
+  every a in ours.defects {
+    any b in theirs.defects { a.grade == b.grade and a.extent.faces(b.extent, ours.length) }
+  }
+}
+
+pub proof fn reversing_gives_the_opposite(survey: Survey) {
+  spec ours = Findings.of(survey)
+  spec theirs = Findings.of(survey.reversed())
+
+  claim has_counterparts(ours, theirs) and has_counterparts(theirs, ours)
+  claim are_opposite(ours, theirs)
+
+  turned = survey.reversed()
+  prove every i, each in survey.observations {
+    each.extent().faces(turned.observations[i].extent(), survey.pipe.length)
+      and survey.grade_of(each) == turned.grade_of(turned.observations[i])
+  }
+
+  prove has_counterparts(ours, theirs) and has_counterparts(theirs, ours)
+}
+
+pub proof fn opposites_have_mirrored_sections(ours: Findings, theirs: Findings) {
+  require are_opposite(ours, theirs)
+  claim are_mirrored(sections_of(ours), sections_of(theirs), ours.length)
+
+  (our_map, their_map) = (sections_of(ours), sections_of(theirs))
+  sections_are_a_map(ours)
+
+  // The argument runs both ways, so it needs the same of their findings.
+  sections_are_a_map(theirs)
+  prove are_opposite(theirs, ours)
+
+  prove every a in our_map {
+    any b in their_map { a.faces(b, ours.length) }
+  } by {
+    has_counterpart(ours, theirs, a, their_map)
+  }
+
+  prove every b in their_map {
+    any a in our_map { b.faces(a, ours.length) }
+  } by {
+    has_counterpart(theirs, ours, b, our_map)
+  }
+
+  counterparts_line_up(our_map, their_map, ours.length)
+}
+
+// What `sections_of` claims of a section, in terms that read the same from either end.
+spec fn Section.belongs_to(self, found: Findings) -> Bool {
+  @stretch.end <= found.length
+    and @is_whole(found)
+    and every at in @stretch.start.units + 1..@stretch.end.units { @runs_past(found, at) }
+    and every sliver in @stretch.start.units..@stretch.end.units { @is_true_of(found, sliver) }
+    and if @stretch.start == @stretch.end {
+      @condition == :defective and @grade != 0 and @stands_out(found)
     }
 }
 
-proof fn sections_are_a_map(survey: Survey) {
-  claim is_map_of(sections(survey), survey)
+spec fn Section.is_true_of(self, found: Findings, sliver: Int) -> Bool {
+  match @condition {
+    :sound => @grade is none and found.has_seen(sliver) and not found.has_defect(sliver)
+    :unseen => @grade is none and not found.has_seen(sliver)
+    :defective => @grade != 0 and found.has_grade(@grade, sliver) and every each in found.defects {
+      not (is_above(each.grade, @grade) and each.extent.covers(sliver))
+    }
+  }
+}
 
-  all = sections(survey)
+spec fn is_map_of(all: [Section], found: Findings) -> Bool {
+  every section in all { section.belongs_to(found) }
+    and every sliver in 0..found.length.units {
+      any section in all { section.stretch.covers(sliver) }
+    }
+    and every each in found.defects { is_on_the_map(all, each.extent, each.grade) }
+}
+
+proof fn sections_are_a_map(found: Findings) {
+  claim is_map_of(sections_of(found), found)
+
+  all = sections_of(found)
   prove every section in all {
     every sliver in section.stretch.start.units..section.stretch.end.units {
-      section.is_true_of(survey, sliver)
+      section.is_true_of(found, sliver)
     }
   }
 
   prove every section in all {
     every at in section.stretch.start.units + 1..section.stretch.end.units {
-      section.runs_past(survey, at)
+      section.runs_past(found, at)
     }
   } by {
-    prove section.is_true_of(survey, at - 1) and section.is_true_of(survey, at)
+    prove section.is_true_of(found, at - 1) and section.is_true_of(found, at)
   }
 
-  prove every sliver in 0..survey.pipe.length.units {
+  prove every sliver in 0..found.length.units {
     any section in all { section.stretch.covers(sliver) }
   } by {
     prove is_shown(all, sliver, :sound)
@@ -84,27 +134,45 @@ proof fn sections_are_a_map(survey: Survey) {
   }
 }
 
+// Each spot of a defect is in a section that's at least as bad, if only at its end.
+proof fn spot_is_shown(found: Findings, all: [Section], defect: Defect, at: Int) {
+  require is_map_of(all, found), found.defects.has(defect), defect.extent.touches(at)
+  claim any section in all {
+    section.condition == :defective
+      and section.stretch.touches(at)
+      and not is_above(defect.grade, section.grade)
+  }
+
+  if defect.extent.start < defect.extent.end {
+    spec beside = min(at, defect.extent.end.units - 1)
+    prove defect.extent.covers(beside) and is_shown(all, beside, :defective)
+    prove every section in all {
+      if section.stretch.covers(beside) { section.is_true_of(found, beside) }
+    }
+  }
+}
+
 // A sliver has one condition and grade, from either end.
-proof fn slivers_agree(ours: Survey, theirs: Survey, a: Section, b: Section, sliver: Int) {
-  require are_opposite(ours, theirs), 0 <= sliver < ours.pipe.length.units
-  require a.is_true_of(ours, sliver), b.is_true_of(theirs, ours.pipe.length.units - 1 - sliver)
+proof fn slivers_agree(ours: Findings, theirs: Findings, a: Section, b: Section, sliver: Int) {
+  require are_opposite(ours, theirs), 0 <= sliver < ours.length.units
+  require a.is_true_of(ours, sliver), b.is_true_of(theirs, ours.length.units - 1 - sliver)
   claim a.is_like(b)
 }
 
 // What parts two sections from one end does so from the other.
-proof fn spots_agree(ours: Survey, theirs: Survey, a: Section, b: Section, at: Int) {
-  require are_opposite(ours, theirs), a.is_like(b), 0 <= at <= ours.pipe.length.units
-  claim a.runs_past(ours, at) == b.runs_past(theirs, ours.pipe.length.units - at)
+proof fn spots_agree(ours: Findings, theirs: Findings, a: Section, b: Section, at: Int) {
+  require are_opposite(ours, theirs), a.is_like(b), 0 <= at <= ours.length.units
+  claim a.runs_past(ours, at) == b.runs_past(theirs, ours.length.units - at)
 }
 
 // Two sections that share a sliver are the same, since neither can end inside the other.
-proof fn lengths_agree(ours: Survey, theirs: Survey, a: Section, b: Section) {
-  spec length = ours.pipe.length.units
+proof fn lengths_agree(ours: Findings, theirs: Findings, a: Section, b: Section) {
+  spec length = ours.length.units
 
   require are_opposite(ours, theirs), a.belongs_to(ours), b.belongs_to(theirs)
   require a.stretch.start < a.stretch.end, b.stretch.covers(length - 1 - a.stretch.start.units)
 
-  claim a.faces(b, ours.pipe.length)
+  claim a.faces(b, ours.length)
 
   slivers_agree(ours, theirs, a, b, a.stretch.start.units)
 
@@ -116,22 +184,22 @@ proof fn lengths_agree(ours: Survey, theirs: Survey, a: Section, b: Section) {
 }
 
 // A defect that stands out from one end can't be in a longer section from the other.
-proof fn points_agree(ours: Survey, theirs: Survey, a: Section, b: Section) {
-  spec at = ours.pipe.length.units - a.stretch.start.units
+proof fn points_agree(ours: Findings, theirs: Findings, a: Section, b: Section) {
+  spec at = ours.length.units - a.stretch.start.units
 
   require are_opposite(ours, theirs), a.belongs_to(ours), b.belongs_to(theirs)
   require a.stretch.start == a.stretch.end, b.stretch.touches(at)
   require b.condition == :defective, not is_above(a.grade, b.grade)
 
-  claim a.faces(b, ours.pipe.length)
+  claim a.faces(b, ours.length)
 
   if b.stretch.start < b.stretch.end {
     prove b.is_true_of(theirs, min(at, b.stretch.end.units - 1))
   }
 }
 
-proof fn has_counterpart(ours: Survey, theirs: Survey, a: Section, others: [Section]) {
-  spec length = ours.pipe.length
+proof fn has_counterpart(ours: Findings, theirs: Findings, a: Section, others: [Section]) {
+  spec length = ours.length
 
   require are_opposite(ours, theirs), a.belongs_to(ours), is_map_of(others, theirs)
 
@@ -145,6 +213,17 @@ proof fn has_counterpart(ours: Survey, theirs: Survey, a: Section, others: [Sect
       lengths_agree(ours, theirs, a, b)
     }
   } else {
+    prove theirs.has_grade_at(a.grade, at)
+    prove every each in theirs.defects {
+      if each.grade == a.grade and each.extent.touches(at) {
+        any b in others {
+          b.condition == :defective and b.stretch.touches(at) and not is_above(a.grade, b.grade)
+        }
+      }
+    } by {
+      spot_is_shown(theirs, others, each, at)
+    }
+
     prove every b in others {
       if b.condition == :defective and b.stretch.touches(at) and not is_above(a.grade, b.grade) {
         a.faces(b, length)
