@@ -6,7 +6,7 @@ import ./samples {
 import ./stretch { Distance }
 import ./tolerance { Tolerance }
 
-const list: Str = "RF 1 | DS 1 | CL 2 | TF 0"
+const list: Str = "RF 1 | DS 1 | CL 2 | FC 3 | OB 5 | TF 0"
 const rooted: Str = "0 START | 3 RF | 4 RF | 5 RF | 6.5 RF | 20 STOP"
 
 fn outline(surveyed: Survey, reach: Measure) -> Text {
@@ -34,6 +34,20 @@ test "a feature splits no row, and another grade does" {
 test "nothing joins across a milder defect" {
   expect graded("0 START | 2 DS S1 | 4 CL | 5 CL | 6 DS F1 | 6 CL | 7 CL | 20 STOP", 1)
     == "sound to 2, 1 to 4, 2 to 4, 1 to 5, 2 to 5, 1 to 6, 2 to 7, sound to 20"
+}
+
+test "a milder defect between two takes their row's grade" {
+  surveyed = graded_from_a("0 START | 3 FC | 4 RF | 5 FC | 20 STOP", list)
+  expect outline(surveyed, 2) == "sound to 3, 3 to 5, sound to 20"
+  expect outline(surveyed.reversed(), 2) == "sound to 15, 3 to 17, sound to 20"
+  expect sections(surveyed).size == 7 and sections_with_reach(surveyed, 1.999) == sections(surveyed)
+}
+
+test "a worse defect shows within a row, and so does a worse row" {
+  expect graded("0 START | 3 RF | 4 RF | 4 CL | 5 RF | 20 STOP", 1)
+    == "sound to 3, 1 to 4, 2 to 4, 1 to 5, sound to 20"
+  expect graded("0 START | 2 RF | 3 CL | 4 RF | 5 CL | 6 RF | 20 STOP", 2)
+    == "sound to 2, 1 to 3, 2 to 5, 1 to 6, sound to 20"
 }
 
 test "a row doesn't grow toward a manhole" {
