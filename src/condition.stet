@@ -255,6 +255,10 @@ pub spec fn Section.is_like(self, other: Section) -> Bool {
   @condition == other.condition and @grade == other.grade
 }
 
+pub spec fn Section.is_as_bad_as(self, grade: Grade?) -> Bool {
+  @condition == :defective and not is_above(grade, @grade)
+}
+
 pub spec fn is_shown(all: [Section], sliver: Int, condition: Condition) -> Bool {
   any section in all {
     section.condition == condition and section.stretch.covers(sliver)

@@ -2,6 +2,7 @@
 
 part proofs/rows
 
+import ./codes { Grade }
 import ./condition { Section, are_in_sequence, are_mirrored, is_shown, sections }
 import ./refusal { Refusal }
 import ./stretch { Distance, Measure, Stretch }
@@ -70,6 +71,39 @@ pub proof fn reversing_mirrors_the_rows(survey: Survey, reach: Measure) {
     rows_have_counterparts(theirs, ours, their_rows, our_rows, length, reach)
     condition.counterparts_line_up(our_rows, their_rows, length)
   }
+}
+
+pub proof fn more_defects_lower_nothing(before: Survey, after: Survey, reach: Measure) {
+  require reach >= 0, after.codes == before.codes
+  require every each in before.observations { after.observations.has(each) }
+  require every sliver: Int {
+    if before.has_seen(sliver) { after.has_seen(sliver) }
+  }
+
+  // **One more defect.**
+  claim is_no_milder(sections_with_reach(after, reach), sections_with_reach(before, reach))
+}
+
+// Whether all that's defective on the other map is defective on this one, with as high a grade.
+spec fn is_no_milder(all: [Section], other: [Section]) -> Bool {
+  every section in other {
+    if section.condition == :defective { is_shown_as_bad(all, section.stretch, section.grade) }
+  }
+}
+
+spec fn is_shown_as_bad(all: [Section], part: Stretch, grade: Grade?) -> Bool {
+  every sliver: Int {
+    if part.covers(sliver) {
+      any section in all {
+        section.is_as_bad_as(grade) and section.stretch.covers(sliver)
+      }
+    }
+  }
+    and if part.start == part.end {
+      any section in all {
+        section.is_as_bad_as(grade) and section.stretch.contains(part)
+      }
+    }
 }
 
 // Joins each bridge to the sections on both sides of it.

@@ -1,4 +1,3 @@
-import ./codes { Grade }
 import ./combining { combine }
 import ./samples {
   Place, distance_at, from_a, graded_from_a, graded_from_b, outline_of, written_entries,
@@ -149,4 +148,23 @@ test "the rows join up, and are the same from the other end" (drawing: Drawing, 
       ..each,
       stretch: Stretch { start: 20 - each.stretch.end, end: 20 - each.stretch.start },
     })
+}
+
+// Returns the highest grade that's shown at a spot, or 0 if it isn't defective.
+fn grade_at(all: [Section], at: Distance) -> Int {
+  here = all.filter(each => each.stretch.start <= at <= each.stretch.end)
+  here.map(each => if each.condition == :defective { Int(each.grade else 1) } else { 0 }).max()
+    else panic("the sections cover the pipe")
+}
+
+test "one more defect lowers no grade" (drawing: Drawing, extra: Drawn, reach: Reach) {
+  more = Drawing { ..drawing, found: drawing.found + [extra] }
+  before = sections_with_reach(drawing.survey(), reach.distance())
+  after = sections_with_reach(more.survey(), reach.distance())
+
+  // Each place, and the pipe halfway to the next.
+  for half_step in 0..=16 {
+    at = Measure.units(1250 * half_step)
+    expect grade_at(after, at) >= grade_at(before, at)
+  }
 }
