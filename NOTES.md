@@ -20,13 +20,16 @@
 7. **Open defects.** No pipe between an open running defect's S and its run's STOP is shown as sound.
    A feature, which a list of codes grades 0, isn't a defect.
 8. **Grades.** Wherever a survey has a defect, its map shows the highest grade of the defects there,
-   never lower and never higher.
+   never lower and never higher. The one exception is that, with a reach, a milder defect within a
+   row takes the row's grade.
 9. **Whole pipe.** With any reach, the sections run from one manhole to the other, with no gap or
    overlap.
 10. **Either end.** With any reach, a reversed survey has the same sections, measured from the other
     end.
 11. **Any module.** A survey or a list gives the same answers in whichever module of a program it's
     used.
+12. **One more defect.** With any reach, logging one more defect never lowers the grade shown at any
+    spot, or makes it sound.
 
 ## Other rules
 - A combined log is measured from the first log's manhole.
@@ -70,7 +73,7 @@
 - A defective section ends where the highest grade changes. Other sections have no grade.
 - A defect of no length has a section only if it's graded above every longer defect that covers or
   touches its spot. Several at one spot share one, with their highest grade.
-- With a reach, a defective section joins the next defective one if they have the same grade, or
-  there's no list, and at most that much pipe lies between them, all of it seen. The two become one
-  section, which may join the next. Sections of no length join too.
+- With a reach, two defects of one grade are in a row if the second starts no more than the reach
+  after the first ends, and no unseen pipe lies between them. With no list, all have one grade. The
+  sections are as if a running defect of that grade covered the pipe between each such two.
 - A reach of 0 joins nothing, and a negative one is refused. No reach changes the survey.

@@ -85,11 +85,13 @@ Roots get in at joint after joint. [examples/roots.log](examples/roots.log) has 
     6.500 6.500 defective 1
     6.500 20.000 sound
 
-A defective section joins the next defective one if they have the same grade, and the second starts
-no more than the reach after the first ends. That may join the next too, so a row can be far longer
-than the reach. **A defective section can then be longer than its defects.**
+Two defects of one grade are in a row if the second starts no more than the reach after the first
+ends, whatever other defects lie between them or over them. The sections are as if a running defect
+of that grade covered the pipe between each such two, so a row can be far longer than the reach.
+**A defective section can then be longer than its defects.**
 
-- Without a list, all defective sections count as having the same grade.
+- A worse defect still shows within a row, and a milder one takes the row's grade.
+- Without a list, all defects count as having the same grade. Features are in no row.
 - Nothing joins across unseen pipe, however short. That stays unseen.
 - A reach of 0 changes nothing, and a negative one is refused.
 - Only the sections change. The survey's observations and its written log are as before.
@@ -164,7 +166,8 @@ A clock position is an hour, such as `03`, or a clockwise range, such as `10-02`
 - Without a list, no code is checked or turned around, and each counts as a defect. A slip such as
   `CLS1` passes for a code, "bends left" still says so when reversed, and a tap isn't sound.
 - A list is taken on trust. A defect that it grades 0 shows as sound.
-- With a reach, a section doesn't say which of its pipe is sound. Ask again with none to see that.
+- With a reach, a section doesn't say which of its pipe is sound or milder. Ask again with none to
+  see that.
 - The time to combine grows with the square of how many of one code start within one tolerance: 20,000
   at the same spot in each log took 10 s, and 16,000 scattered within one tolerance took 30 s.
   Ordinary logs of 200,000 observations each took 0.6 s.

@@ -41,6 +41,14 @@ pub fn Findings.of(survey: Survey) -> Findings {
   }
 }
 
+pub fn Findings.add(edit self, more: [Defect]) {
+  proved require every each in more { is_inside_one(@seen, each.extent) }
+  proved require every each in more { each.grade != 0 and (each.grade is not none) == @is_graded }
+  claim self == Findings { ..old self, defects: @defects } and @defects == old @defects + more
+
+  @defects.extend(more)
+}
+
 pub fn Defect.of(survey: Survey, observation: Observation) -> Defect {
   claim result.extent == observation.extent() and result.grade == survey.grade_of(observation)
 

@@ -23,16 +23,15 @@ test "like defects join if they're within the reach, so a row can be longer than
   expect sections_with_reach(surveyed, each(0.999, 0)) == sections(surveyed)
 }
 
-test "a feature splits no row, and another grade does" {
+test "neither a feature nor another grade splits a row" {
   entries = "0 START | 2 DS S1 | 6 DS F1 | 6.4 TF | 7 RF | 8 CL | 9 RF | 20 STOP"
-  expect graded(entries, 2)
-    == "sound to 2, 1 to 7, sound to 8, 2 to 8, sound to 9, 1 to 9, sound to 20"
+  expect graded(entries, 2) == "sound to 2, 1 to 8, 2 to 8, 1 to 9, sound to 20"
   expect outline(from_a(entries), 2) == "sound to 2, defective to 9, sound to 20"
 }
 
-test "nothing joins across a milder defect" {
+test "a row runs over a milder running defect" {
   expect graded("0 START | 2 DS S1 | 4 CL | 5 CL | 6 DS F1 | 6 CL | 7 CL | 20 STOP", 1)
-    == "sound to 2, 1 to 4, 2 to 4, 1 to 5, 2 to 5, 1 to 6, 2 to 7, sound to 20"
+    == "sound to 2, 1 to 4, 2 to 7, sound to 20"
 }
 
 test "a milder defect between two takes their row's grade" {
@@ -80,6 +79,9 @@ test "nothing joins across unseen pipe" {
     == "sound to 8, 1 to 9, unseen to 9.001, 1 to 10, sound to 20"
   expect graded("0 START | 8 RF | 9 STOP | 10 START | 11 RF | 20 STOP", 1000)
     == "sound to 8, 1 to 8, sound to 9, unseen to 10, sound to 11, 1 to 11, sound to 20"
+  expect graded("0 START | 7 FC | 8 RF | 9 RF | 9.8 STOP | 10 START | 10 RF | 11 FC | 20 STOP", 5)
+    == "sound to 7, 3 to 7, sound to 8, 1 to 9, sound to 9.8, unseen to 10, "
+      + "1 to 10, sound to 11, 3 to 11, sound to 20"
 }
 
 test "a row crosses from one run to another that meets it" {
@@ -91,6 +93,9 @@ test "a row crosses from one run to another that meets it" {
 data Drawn { from: Place, to: Place?, grade: Grade } where grade <= 2
 data Drawing { found: List<Drawn>, blind_step: Place?, has_list: Bool }
 
+fn Drawn.start(self) -> Place { min(@from, @to else @from) }
+fn Drawn.end(self) -> Place { max(@from, @to else @from) }
+
 // A reach of some steps between places, give or take a thousandth.
 data Reach { steps: Place, nudge: Int } where -1 <= nudge <= 1
 
@@ -99,8 +104,7 @@ fn Reach.distance(self) -> Distance { (distance_at(@steps) + Measure.units(@nudg
 // Besides the observations' own runs, a camera passes all of the pipe but its blind step.
 fn Drawing.survey(self) -> Survey {
   var entries = @found.map(each => {
-    start = distance_at(min(each.from, each.to else each.from))
-    end = distance_at(max(each.from, each.to else each.from))
+    (start, end) = (distance_at(each.start()), distance_at(each.end()))
     "{start} START | {start} G{each.grade} {if each.to is none { "" } else { "S1" }} | {end} STOP"
   })
 
@@ -112,13 +116,36 @@ fn Drawing.survey(self) -> Survey {
   if @has_list { graded_from_a(log, "G0 0 | G1 1 | G2 2") } else { from_a(log) }
 }
 
-// Joins sections a pair at a time, from the rules' own words.
-fn slow_rows(surveyed: Survey, reach: Distance) -> List<Section> {
+// Logs a running defect between each two that are in a row, from the rules' own words.
+fn slow_rows(drawing: Drawing, reach: Distance) -> List<Section> {
+  blind = drawing.blind_step else 8
+  is_passed = drawing.found.any(each => each.start() <= blind < each.end())
+  var all = copy drawing.found
+  for a in drawing.found {
+    for b in drawing.found {
+      if (a.grade == b.grade or not drawing.has_list)
+          and a.end() < b.start()
+          and distance_at(b.start()) <= distance_at(a.end()) + reach
+          and (is_passed or not (a.end() <= blind < b.start())) {
+        all.push(Drawn { from: a.end(), to: b.start(), grade: a.grade })
+      }
+    }
+  }
+
+  sections(Drawing { ..drawing, found: all }.survey())
+}
+
+test "the rows match a slow model's" (drawing: Drawing, reach: Reach) {
+  expect sections_with_reach(drawing.survey(), reach.distance())
+    == slow_rows(drawing, reach.distance())
+}
+
+// Joins sections a pair at a time, which is all that a reach does if there's no list.
+fn joined_sections(surveyed: Survey, reach: Distance) -> List<Section> {
   var due = List<Section>()
   for next in sections(surveyed) {
     if next.condition == :defective
         and due.find_last_where(each => each.condition == :defective) is some(at)
-        and due[at].grade == next.grade
         and next.stretch.start <= due[at].stretch.end + reach
         and due[at..].all(each => each.condition != :unseen) {
       both = Stretch { start: due[at].stretch.start, end: next.stretch.end }
@@ -132,9 +159,10 @@ fn slow_rows(surveyed: Survey, reach: Distance) -> List<Section> {
   due
 }
 
-test "the rows match a slow model's" (drawing: Drawing, reach: Reach) {
-  surveyed = drawing.survey()
-  expect sections_with_reach(surveyed, reach.distance()) == slow_rows(surveyed, reach.distance())
+test "with no list, each section joins the next within reach" (drawing: Drawing, reach: Reach) {
+  surveyed = Drawing { ..drawing, has_list: false }.survey()
+  expect sections_with_reach(surveyed, reach.distance())
+    == joined_sections(surveyed, reach.distance())
 }
 
 test "the rows join up, and are the same from the other end" (drawing: Drawing, reach: Reach) {

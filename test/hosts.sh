@@ -208,6 +208,11 @@ awk 'BEGIN {
 run 0 $codes sections dist/row.log 1000
 [ "$(grep defective dist/output)" = "1.000 200000.000 defective 1" ]
 
+# A fracture at every other one of them makes a worse row, which takes in the roots between.
+awk '{ print } / RF$/ && $1 % 2 == 0 { print $1, "FC" }' dist/row.log >dist/mixed.log
+run 0 $codes sections dist/mixed.log 2000
+[ "$(grep defective dist/output | tr '\n' ,)" = "1.000 2.000 defective 1,2.000 200000.000 defective 3," ]
+
 # A list of 300,000 codes, and 100,000 open defects that are split by as many worse points.
 awk 'BEGIN { for (i = 0; i < 100000; i++) printf "A%d 1 B%d\nB%d 1 A%d\nC%d 5\n", i, i, i, i, i }' \
   >dist/many.txt

@@ -167,8 +167,8 @@ public:
     return detail::take_list(detail::call(sewerlog_sections, handle_.get()));
   }
 
-  // Throws Refusal. Joins like defects with at most this much pipe between them, all of it seen.
-  // It isn't an overload, so that `&Survey::sections` still names one function.
+  // Throws Refusal. Joins defects of one grade with at most this much pipe between them, all of
+  // it seen. It isn't an overload, so that `&Survey::sections` still names one function.
   std::vector<sewerlog_Section> sections_with_reach(sewerlog_Decimal3 reach) const {
     auto result = detail::call(sewerlog_sections_with_reach, handle_.get(), reach);
     if (result.kind != sewerlog_SectionListOrRefusal_ok) throw Refusal(result.failed);

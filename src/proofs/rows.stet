@@ -26,61 +26,3 @@ proof fn leaves_no_gap(all: [Section], length: Distance) {
     }
   }
 }
-
-// A row is made of the same sections from either end.
-proof fn rows_agree(
-  ours: [Section],
-  theirs: [Section],
-  length: Distance,
-  reach: Measure,
-  first: Int,
-  last: Int,
-) {
-  spec top = ours.size - 1
-
-  require are_mirrored(ours, theirs, length), 0 <= first <= last <= top
-  require is_row(ours, first, last, reach)
-
-  claim is_row(theirs, top - last, top - first, reach) and ours[first].is_like(ours[last])
-
-  prove every at: Int { bridges(theirs, at, reach) == bridges(ours, top - at, reach) }
-
-  keeps_its_grade(ours, first, last, reach)
-}
-
-// Sections that are joined are like the first of them, but for the bridges.
-proof fn keeps_its_grade(all: [Section], first: Int, last: Int, reach: Measure) {
-  require 0 <= first <= last < all.size, not bridges(all, first, reach)
-  require every at in first + 1..last + 1 { continues(all, at, reach) }
-  claim bridges(all, last, reach) or all[first].is_like(all[last])
-  decreases last
-
-  if first < last and not bridges(all, last, reach) { keeps_its_grade(all, first, last - 2, reach) }
-}
-
-proof fn rows_have_counterparts(
-  ours: [Section],
-  theirs: [Section],
-  our_rows: [Section],
-  their_rows: [Section],
-  length: Distance,
-  reach: Measure,
-) {
-  require are_mirrored(ours, theirs, length)
-  require are_rows_of(our_rows, ours, reach), are_rows_of(their_rows, theirs, reach)
-  claim every a in our_rows {
-    any b in their_rows { a.faces(b, length) }
-  }
-
-  prove every a in our_rows {
-    every last in 0..ours.size {
-      every first in 0..=last {
-        if is_row(ours, first, last, reach) and spans(a, ours[first], ours[last]) {
-          any b in their_rows { a.faces(b, length) }
-        }
-      }
-    }
-  } by {
-    rows_agree(ours, theirs, length, reach, first, last)
-  }
-}
