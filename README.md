@@ -216,10 +216,13 @@ libraries on trust. Where they speak of a defect, they leave out features, which
 - **A defect at a single point** is in, or at an end of, a defective section of at least its grade.
   It gets a section of no length only if it's graded above every longer defect that covers or touches
   its spot.
-- **A reach** joins two defective sections exactly when they have the same grade, and all that's
-  between them is one sound section that's no longer than the reach. The three become one defective
-  section of that grade, and nothing else changes. A reach of 0 changes nothing, and only a negative
-  one is refused.
+- **A reach** gives the sections of the survey's own defects, and of running ones that cover the pipe
+  between each two in a row, with their grade, and no other pipe. It lowers no grade, and each sound
+  or unseen section is one that there is with no reach. A reach of 0 changes nothing, and only a
+  negative one is refused.
+- **One more defect.** With any reach, if a survey has the same list as another, and all of its
+  observations and seen pipe, then each spot that's defective in the other is defective in it too,
+  with at least as high a grade.
 - **Writing.** Entries are in order of distance. Each stretch that was seen has one `START` and one
   `STOP`, with just its own observations between them. Each observation is written once, and none is
   made up. Each running defect has a number of its own, with its `S` before its `F`.

@@ -301,7 +301,7 @@ spec fn Section.is_whole(self, found: Findings) -> Bool {
 }
 
 // Whether the pipe is like this section on both sides of a spot, with nothing there to part it.
-spec fn Section.runs_past(self, found: Findings, at: Int) -> Bool {
+pub spec fn Section.runs_past(self, found: Findings, at: Int) -> Bool {
   match @condition {
     :sound => is_sound_around(found, at)
     :defective => is_graded_around(found, @grade, at)

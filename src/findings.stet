@@ -55,6 +55,11 @@ pub fn Defect.of(survey: Survey, observation: Observation) -> Defect {
   Defect { extent: observation.extent(), grade: survey.grade_of(observation) }
 }
 
+// Whether two defects, measured from opposite ends of a pipe, are the same.
+pub spec fn Defect.faces(self, other: Defect, length: Distance) -> Bool {
+  @grade == other.grade and @extent.faces(other.extent, length)
+}
+
 // With no list, every observation is a defect.
 pub spec fn is_defect(survey: Survey, each: Observation) -> Bool { survey.grade_of(each) != 0 }
 

@@ -3,10 +3,13 @@
 part proofs/rows
 
 import ./codes { Grade }
-import ./condition { Section, are_in_sequence, are_mirrored, is_shown, sections, sections_of }
+import ./condition {
+  Section, are_in_sequence, are_mirrored, has_counterparts, is_found_in, is_shown, sections,
+  sections_of,
+}
 import ./findings { Defect, Findings }
 import ./refusal { Refusal }
-import ./stretch { Distance, Measure, Stretch }
+import ./stretch { Distance, Measure, Stretch, are_separate, is_covered, is_inside_one, is_touched }
 import ./survey { Survey }
 
 const all_grades: [Grade?] = [none, 1, 2, 3, 4, 5]
@@ -15,13 +18,11 @@ const all_grades: [Grade?] = [none, 1, 2, 3, 4, 5]
 // `reach` of pipe between them, all of it seen. So a defective section can be longer than its
 // defects, and a milder defect within a row takes the row's grade.
 export fn sections_with_reach(survey: Survey, reach: Measure) -> List<Section> fails Refusal {
-  spec plain = sections(survey)
-
   claim fails == (reach < 0)
 
   // **Grades,** and all else that `with_rows` and `sections_of` claim.
   claim if succeeds { result == sections_of(with_rows(Findings.of(survey), reach)) }
-  claim if succeeds and reach == 0 { result == plain }
+  claim if succeeds and reach == 0 { result == sections(survey) }
 
   // **Whole pipe.**
   claim if succeeds {
@@ -36,38 +37,53 @@ export fn sections_with_reach(survey: Survey, reach: Measure) -> List<Section> f
   }
 
   claim if succeeds {
-    every row in result { row.condition == :defective or plain.has(row) }
+    every row in result { row.condition == :defective or sections(survey).has(row) }
   }
 
   // **Grades.** A reach lowers none.
-  claim if succeeds { is_no_milder(result, plain) }
+  claim if succeeds { is_no_milder(result, sections(survey)) }
 
   if reach < 0 { fail :negative_reach }
-  all = sections_of(with_rows(Findings.of(survey), reach))
+  linked = with_rows(Findings.of(survey), reach)
+  all = sections_of(linked)
   proof leaves_no_gap(all, survey.pipe.length)
+  proof links_add_only_defective_sections(Findings.of(survey), linked, reach)
+  proof worse_findings_are_no_milder(Findings.of(survey), linked)
   all
 }
 
 pub proof fn reversing_mirrors_the_rows(survey: Survey, reach: Measure) {
-  require reach >= 0
-
   // **Either end.**
-  claim are_mirrored(
-    sections_with_reach(survey, reach),
-    sections_with_reach(survey.reversed(), reach),
-    survey.pipe.length,
-  )
+  claim if sections_with_reach(survey, reach) returns our_map
+      and sections_with_reach(survey.reversed(), reach) returns their_map {
+    are_mirrored(our_map, their_map, survey.pipe.length)
+  }
+
+  (ours, theirs) = (Findings.of(survey), Findings.of(survey.reversed()))
+  (our_rows, their_rows) = (with_rows(ours, reach), with_rows(theirs, reach))
+  condition.reversing_gives_the_opposite(survey)
+  rows_have_counterparts(ours, theirs, our_rows, their_rows, reach)
+  rows_have_counterparts(theirs, ours, their_rows, our_rows, reach)
+  condition.opposites_have_mirrored_sections(our_rows, their_rows)
 }
 
 pub proof fn more_defects_lower_nothing(before: Survey, after: Survey, reach: Measure) {
-  require reach >= 0, after.codes == before.codes
+  require after.codes == before.codes
   require every each in before.observations { after.observations.has(each) }
   require every sliver: Int {
     if before.has_seen(sliver) { after.has_seen(sliver) }
   }
 
   // **One more defect.**
-  claim is_no_milder(sections_with_reach(after, reach), sections_with_reach(before, reach))
+  claim if sections_with_reach(before, reach) returns old_map
+      and sections_with_reach(after, reach) returns new_map {
+    is_no_milder(new_map, old_map)
+  }
+
+  (fewer, more) = (Findings.of(before), Findings.of(after))
+  prove every each in fewer.defects { more.defects.has(each) }
+  rows_only_grow(fewer, more, with_rows(fewer, reach), with_rows(more, reach), reach)
+  worse_findings_are_no_milder(with_rows(fewer, reach), with_rows(more, reach))
 }
 
 // Adds the running defects that link each row together.
@@ -76,7 +92,20 @@ fn with_rows(take found: Findings, reach: Measure) -> Findings {
   claim if reach == 0 { result == old found }
 
   var links = List<Defect>()
-  for grade in all_grades { links.append(links_in(found, grade, reach)) }
+  for at, grade in all_grades {
+    invariant every link in links { is_link(found, link, reach) }
+    invariant every a in found.defects {
+      every b in found.defects {
+        if Int(a.grade else 0) < at and are_in_a_row(found, a, b, reach) {
+          is_spanned(a, b, found.defects + links)
+        }
+      }
+    }
+
+    links.append(links_in(found, grade, reach))
+  }
+
+  prove if links.size > 0 { is_link(found, links[0], reach) }
   found.add(links)
   found
 }
@@ -93,10 +122,36 @@ fn links_in(found: Findings, grade: Grade?, reach: Measure) -> List<Defect> {
   }
 
   parts = stretch.union(found.defects.filter(each => each.grade == grade).map(each => each.extent))
+  prove are_joined_from(parts, found, grade)
+
   last = parts.last() else return []
-  stretch.gaps(parts, last.end, parts[0].start)
+  gaps = stretch.gaps(parts, last.end, parts[0].start)
+  links = gaps
     .filter(gap => gap.end - gap.start <= reach and stretch.enclosing(found.seen, gap) is not none)
     .map(extent => Defect { extent, grade })
+
+  prove every link in links { is_link(found, link, reach) } by {
+    prove gaps.has(link.extent) and link.grade == grade
+    short_gap_is_a_link(found, parts, link, reach)
+  }
+
+  prove every gap in gaps {
+    if gap.end - gap.start <= reach and is_inside_one(found.seen, gap) {
+      links.has(Defect { extent: gap, grade })
+    }
+  }
+
+  prove every a in found.defects {
+    every b in found.defects {
+      if a.grade == grade and are_in_a_row(found, a, b, reach) {
+        is_spanned(a, b, found.defects + links)
+      }
+    }
+  } by {
+    row_is_spanned(found, parts, gaps, links, a, b, reach)
+  }
+
+  links
 }
 
 // Whether two defects have one grade, the second starts no more than the reach after the first

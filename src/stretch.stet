@@ -103,6 +103,10 @@ pub fn union(stretches: [Stretch]) -> List<Stretch> {
     any stretch in stretches { stretch.end == joined.end }
   }
 
+  claim every joined in result {
+    any stretch in stretches { stretch.start == joined.start }
+  }
+
   in_order = stretches.sorted_by(stretch => stretch.start)
   prove if are_separate(stretches) { in_order == stretches }
 
@@ -133,6 +137,19 @@ pub proof fn joining_keeps_clear(stretches: [Stretch], joined: Stretch, gap: Str
   claim gap.is_clear_of(joined)
 
   prove not joined.covers(max(joined.start.units, gap.start.units)) or gap.is_clear_of(joined)
+}
+
+// Separate stretches can't share the work of covering a part.
+pub proof fn covered_part_is_inside_one(stretches: [Stretch], part: Stretch) {
+  require are_separate(stretches), part.start < part.end
+  require every sliver in part.start.units..part.end.units { is_covered(stretches, sliver) }
+  claim is_inside_one(stretches, part)
+
+  prove is_covered(stretches, part.start.units)
+
+  if stretches.first_where(each => each.covers(part.start.units)) is some(first) {
+    prove not is_covered(stretches, first.end.units)
+  }
 }
 
 // Returns the parts of a pipe, from `start` to `end`, that the stretches leave out, in order.

@@ -32,7 +32,7 @@ pub spec fn is_found_in(ours: Findings, theirs: Findings) -> Bool {
 // Whether each of our defects is one of theirs, measured from the other end.
 pub spec fn has_counterparts(ours: Findings, theirs: Findings) -> Bool {
   every a in ours.defects {
-    any b in theirs.defects { a.grade == b.grade and a.extent.faces(b.extent, ours.length) }
+    any b in theirs.defects { a.faces(b, ours.length) }
   }
 }
 
@@ -79,7 +79,7 @@ pub proof fn opposites_have_mirrored_sections(ours: Findings, theirs: Findings) 
 }
 
 // What `sections_of` claims of a section, in terms that read the same from either end.
-spec fn Section.belongs_to(self, found: Findings) -> Bool {
+pub spec fn Section.belongs_to(self, found: Findings) -> Bool {
   @stretch.end <= found.length
     and @is_whole(found)
     and every at in @stretch.start.units + 1..@stretch.end.units { @runs_past(found, at) }
@@ -89,7 +89,7 @@ spec fn Section.belongs_to(self, found: Findings) -> Bool {
     }
 }
 
-spec fn Section.is_true_of(self, found: Findings, sliver: Int) -> Bool {
+pub spec fn Section.is_true_of(self, found: Findings, sliver: Int) -> Bool {
   match @condition {
     :sound => @grade is none and found.has_seen(sliver) and not found.has_defect(sliver)
     :unseen => @grade is none and not found.has_seen(sliver)
@@ -107,7 +107,7 @@ spec fn is_map_of(all: [Section], found: Findings) -> Bool {
     and every each in found.defects { is_on_the_map(all, each.extent, each.grade) }
 }
 
-proof fn sections_are_a_map(found: Findings) {
+pub proof fn sections_are_a_map(found: Findings) {
   claim is_map_of(sections_of(found), found)
 
   all = sections_of(found)
@@ -131,6 +131,22 @@ proof fn sections_are_a_map(found: Findings) {
     prove is_shown(all, sliver, :sound)
       or is_shown(all, sliver, :defective)
       or is_shown(all, sliver, :unseen)
+  }
+}
+
+// It's the same as the section that has its first sliver, since neither can end inside the other.
+pub proof fn what_belongs_is_a_section(found: Findings, all: [Section], section: Section) {
+  require is_map_of(all, found), section.belongs_to(found), section.condition != :defective
+  claim all.has(section)
+
+  spec first = section.stretch.start.units
+  prove section.is_true_of(found, first)
+  prove every other in all {
+    if other.stretch.covers(first) { other == section }
+  } by {
+    prove other.is_true_of(found, first)
+    prove other.is_like(section)
+    prove every at: Int { other.runs_past(found, at) == section.runs_past(found, at) }
   }
 }
 

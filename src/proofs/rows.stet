@@ -1,4 +1,5 @@
-// Shows that rows leave no gap, and don't depend on which end they're measured from.
+// Shows that rows leave no gap, lower no grade, and don't depend on which end they're measured
+// from.
 
 part of rows
 
@@ -23,6 +24,236 @@ proof fn leaves_no_gap(all: [Section], length: Distance) {
       is_shown(all, beyond, :sound)
         or is_shown(all, beyond, :defective)
         or is_shown(all, beyond, :unseen)
+    }
+  }
+}
+
+// Whether the parts are the union of the defects of one grade.
+spec fn are_joined_from(parts: [Stretch], found: Findings, grade: Grade?) -> Bool {
+  are_separate(parts)
+    and every each in found.defects { each.grade != grade or is_inside_one(parts, each.extent) }
+    and every sliver: Int {
+      if is_covered(parts, sliver) { found.has_grade(grade, sliver) }
+    }
+    and every part in parts {
+      any each in found.defects { each.grade == grade and each.extent.start == part.start }
+        and any each in found.defects { each.grade == grade and each.extent.end == part.end }
+    }
+}
+
+// A gap between parts starts where one defect ends, and ends where another starts.
+proof fn short_gap_is_a_link(found: Findings, parts: [Stretch], link: Defect, reach: Measure) {
+  spec gap = link.extent
+
+  require are_joined_from(parts, found, link.grade), gap.is_clear_of_all(parts)
+  require is_touched(parts, gap.start.units), is_touched(parts, gap.end.units)
+  require gap.start < gap.end, gap.end - gap.start <= reach, is_inside_one(found.seen, gap)
+
+  claim is_link(found, link, reach)
+
+  prove any a in found.defects { a.grade == link.grade and a.extent.end == gap.start }
+  prove any b in found.defects { b.grade == link.grade and b.extent.start == gap.end }
+  prove every sliver in gap.start.units..gap.end.units { found.has_seen(sliver) }
+}
+
+// Any gap between two defects in a row is no longer than the reach, and was seen, so it's linked.
+proof fn row_is_spanned(
+  found: Findings,
+  parts: [Stretch],
+  gaps: [Stretch],
+  links: [Defect],
+  a: Defect,
+  b: Defect,
+  reach: Measure,
+) {
+  require are_joined_from(parts, found, a.grade), parts.size > 0
+  require found.defects.has(a), found.defects.has(b), are_in_a_row(found, a, b, reach)
+  require every gap in gaps { gap.is_clear_of_all(parts) }
+  require every sliver in parts[0].start.units..parts[parts.size - 1].end.units {
+    is_covered(gaps, sliver) or is_covered(parts, sliver)
+  }
+
+  require every gap in gaps {
+    if gap.end - gap.start <= reach and is_inside_one(found.seen, gap) {
+      links.has(Defect { extent: gap, grade: a.grade })
+    }
+  }
+
+  claim is_spanned(a, b, found.defects + links)
+
+  if a.extent.end < b.extent.start {
+    spec between = Stretch { start: a.extent.end, end: b.extent.start }
+    stretch.covered_part_is_inside_one(found.seen, between)
+    prove is_inside_one(parts, a.extent) and is_inside_one(parts, b.extent)
+    prove parts[0].start <= between.start and between.end <= parts[parts.size - 1].end
+    prove every gap in gaps { gap.is_clear_of(between) or between.contains(gap) }
+    prove every sliver in between.start.units..between.end.units {
+      found.has_grade(a.grade, sliver)
+        or any link in links { link.grade == a.grade and link.extent.covers(sliver) }
+    }
+  }
+}
+
+// Whether all of each of our defects has its grade in the other findings too.
+spec fn is_within(ours: Findings, others: Findings) -> Bool {
+  every each in ours.defects {
+    (each.extent.start < each.extent.end or others.defects.has(each)) and every sliver: Int {
+      if each.extent.covers(sliver) { others.has_grade(each.grade, sliver) }
+    }
+  }
+}
+
+proof fn worse_findings_are_no_milder(fewer: Findings, more: Findings) {
+  require is_within(fewer, more)
+  claim is_no_milder(sections_of(more), sections_of(fewer))
+
+  (before, after) = (sections_of(fewer), sections_of(more))
+  prove every section in before {
+    every sliver: Int {
+      if section.condition == :defective and section.stretch.covers(sliver) {
+        any other in after {
+          other.is_as_bad_as(section.grade) and other.stretch.covers(sliver)
+        }
+      }
+    }
+  } by {
+    prove fewer.has_grade(section.grade, sliver)
+    prove more.has_grade(section.grade, sliver)
+    prove is_shown(after, sliver, :defective)
+  }
+
+  prove every section in before {
+    if section.condition == :defective and section.stretch.start == section.stretch.end {
+      any other in after {
+        other.is_as_bad_as(section.grade) and other.stretch.contains(section.stretch)
+      }
+    }
+  } by {
+    prove any each in more.defects {
+      each.grade == section.grade and each.extent == section.stretch
+    }
+  }
+}
+
+// Two defects that are in a row stay in one, whatever else is found.
+proof fn rows_only_grow(
+  fewer: Findings,
+  more: Findings,
+  fewer_rows: Findings,
+  more_rows: Findings,
+  reach: Measure,
+) {
+  require has_rows(fewer_rows, fewer, reach), has_rows(more_rows, more, reach)
+  require every each in fewer.defects { more.defects.has(each) }
+  require every sliver: Int {
+    if fewer.has_seen(sliver) { more.has_seen(sliver) }
+  }
+
+  claim is_within(fewer_rows, more_rows)
+
+  prove every a in fewer.defects {
+    every b in fewer.defects {
+      if are_in_a_row(fewer, a, b, reach) { is_spanned(a, b, more_rows.defects) }
+    }
+  } by {
+    prove more.defects.has(a) and more.defects.has(b) and are_in_a_row(more, a, b, reach)
+  }
+}
+
+// A link starts and ends at defects, so it takes all of a sound section or none of it.
+proof fn links_add_only_defective_sections(found: Findings, linked: Findings, reach: Measure) {
+  require has_rows(linked, found, reach)
+  claim every row in sections_of(linked) {
+    row.condition == :defective or sections_of(found).has(row)
+  }
+
+  condition.sections_are_a_map(found)
+  condition.sections_are_a_map(linked)
+  prove every row in sections_of(linked) {
+    if row.condition != :defective { sections_of(found).has(row) }
+  } by {
+    belongs_without_links(found, linked, row, reach)
+    condition.what_belongs_is_a_section(found, sections_of(found), row)
+  }
+}
+
+proof fn belongs_without_links(found: Findings, linked: Findings, row: Section, reach: Measure) {
+  require has_rows(linked, found, reach), row.belongs_to(linked), row.condition != :defective
+  require every each in linked.defects { row.stretch.is_clear_of(each.extent) }
+  claim row.belongs_to(found)
+
+  prove row.stretch.start < row.stretch.end
+  prove every each in linked.defects {
+    every at: Int {
+      if each.extent.touches(at) and row.stretch.touches(at) {
+        any own in found.defects { own.extent.touches(at) }
+      }
+    }
+  }
+
+  prove every at: Int {
+    if row.stretch.touches(at) { row.runs_past(found, at) == row.runs_past(linked, at) }
+  }
+
+  prove row.stretch.touches(row.stretch.start.units) and row.stretch.touches(row.stretch.end.units)
+  prove every sliver in row.stretch.start.units..row.stretch.end.units {
+    row.is_true_of(found, sliver)
+  } by {
+    prove row.is_true_of(linked, sliver)
+  }
+}
+
+// Two defects that are in a row from one end are in one from the other, in the opposite order.
+proof fn rows_have_counterparts(
+  ours: Findings,
+  theirs: Findings,
+  our_rows: Findings,
+  their_rows: Findings,
+  reach: Measure,
+) {
+  spec length = ours.length.units
+
+  require has_rows(our_rows, ours, reach), has_rows(their_rows, theirs, reach)
+  require has_counterparts(ours, theirs)
+  require every sliver: Int {
+    ours.has_seen(sliver) == theirs.has_seen(length - 1 - sliver)
+  }
+
+  claim is_found_in(our_rows, their_rows)
+
+  prove every a in ours.defects {
+    every b in ours.defects {
+      every sliver in a.extent.end.units..b.extent.start.units {
+        if are_in_a_row(ours, a, b, reach) { their_rows.has_grade(a.grade, length - 1 - sliver) }
+      }
+    }
+  } by {
+    if theirs.defects.first_where(each => a.faces(each, ours.length)) is some(far)
+        and theirs.defects.first_where(each => b.faces(each, ours.length)) is some(near) {
+      prove every other in near.extent.end.units..far.extent.start.units {
+        theirs.has_seen(other)
+      } by {
+        prove ours.has_seen(length - 1 - other)
+      }
+
+      prove is_spanned(near, far, their_rows.defects)
+    }
+  }
+
+  prove every each in our_rows.defects {
+    every sliver: Int {
+      if each.extent.covers(sliver) { their_rows.has_grade(each.grade, length - 1 - sliver) }
+    }
+  }
+
+  prove every each in our_rows.defects {
+    every at: Int {
+      if each.extent.touches(at) { their_rows.has_grade_at(each.grade, length - at) }
+    }
+  } by {
+    if each.extent.start < each.extent.end {
+      spec beside = min(at, each.extent.end.units - 1)
+      prove each.extent.covers(beside) and their_rows.has_grade(each.grade, length - 1 - beside)
     }
   }
 }
