@@ -61,6 +61,32 @@ test "a merged running defect covers all that either crew saw of it" {
   ) == "0.0 START | 9.0 CL S1 | 11.2 CL F1 | 20.0 STOP"
 }
 
+test "a merged observation has the wider clock position, whichever crew gave it" {
+  (spot, range) = ("0 START | 5 CL 12 | 20 STOP", "0 START | 15 CL 10-02 | 20 STOP")
+  (first, second) = (from_a(spot), from_b(range))
+  two_hours = Tolerance { ..usual, hours: 2 }
+  expect written_entries(combine(first, second, two_hours).survey)
+    == "0.0 START | 5.0 CL 10-02 | 20.0 STOP"
+  expect written_entries(combine(second, first, two_hours).survey)
+    == "0.0 START | 15.0 CL 10-02 | 20.0 STOP"
+  expect both(spot, range) == "0.0 START | 5.0 CL 12 | 5.0 CL 10-02 | 20.0 STOP"
+}
+
+test "the wider clock position is turned around, and a tie goes to the first crew" {
+  list = "RF 1 | DS 1 | CL 2 | FC 3 | OB 5 | TF 0"
+  first = graded_from_a("0 START | 5 FC 03 | 9 OB 04-08 | 12 RF 03 | 20 STOP", list)
+  second = graded_from_b("0 START | 8 RF 08 | 11 OB 03-07 | 14.9 FC 08-10 | 20 STOP", list)
+  expect written_entries(either_way(first, second).survey)
+    == "0.0 START | 5.0 FC 02-04 | 9.0 OB 04-08 | 12.0 RF 03 | 20.0 STOP"
+}
+
+test "a running defect takes the wider clock position at each end" {
+  expect both(
+    "0 START | 2 CL S1 12 | 6 CL F1 11-02 | 20 STOP",
+    "0 START | 14 CL S1 11-12 | 18.1 CL F1 11-01 | 20 STOP",
+  ) == "0.0 START | 1.9 CL S1 11-01 | 6.0 CL F1 11-02 | 20.0 STOP"
+}
+
 test "nothing merges across an unseen stretch, however short" {
   expect both("0 START | 8 OB | 8 STOP", "0 START | 11.999 OB | 11.999 STOP")
     == "0.0 START | 8.0 OB | 8.0 STOP | 8.0 UNSEEN 8.001 | 8.001 START | 8.001 OB | 20.0 STOP"
