@@ -54,6 +54,17 @@ export fn combine(first: Survey, second: Survey, limit: Tolerance) -> Combined f
     }
   }
 
+  // **Wall.** A merge never understates how much of the wall is damaged, or overstates it.
+  claim if succeeds {
+    every k, source in result.sources {
+      if source.first is some(i) and source.second is some(j) {
+        made = result.survey.observations[k]
+        hours_of(made.start) == max(hours_of(ours[i].start), hours_of(theirs[j].start))
+          and hours_of(made.last()) == max(hours_of(ours[i].last()), hours_of(theirs[j].last()))
+      }
+    }
+  }
+
   // **Grades.** Each observation has the grade that it had in its crew's survey.
   claim if succeeds {
     every k, source in result.sources {
@@ -191,6 +202,8 @@ spec fn stands_for(made: Observation, a: Observation, b: Observation) -> Bool {
     and keeps_both(made.start.remark, a.start.remark, b.start.remark)
     and keeps_both(made.last().remark, a.last().remark, b.last().remark)
 }
+
+spec fn hours_of(mark: Mark) -> Int { mark.clock?.sweep else 0 }
 
 // Whether a remark says all that two crews said, and nothing else. What both said is said once.
 spec fn keeps_both(made: [u8], a: [u8], b: [u8]) -> Bool {
