@@ -30,6 +30,8 @@
     used.
 12. **One more defect.** With any reach, logging one more defect never lowers the grade shown at any
     spot, or makes it sound.
+13. **Wall.** At each end, a merged observation spans as many clock hours as the wider of the two
+    crews' readings.
 
 ## Other rules
 - A combined log is measured from the first log's manhole.
@@ -44,8 +46,9 @@
 - Running defects merge only if both ends agree. Two crews' parts of one long crack stay two defects.
 - Nothing merges across an unseen stretch, so the two faces of a blockage are both listed.
 - Two clock ranges are within n hours if every part of each is within n hours of the other.
-- A merged observation has the first log's distance and clock position, and both remarks. A merged
-  running defect takes the outer distance at each end.
+- A merged observation has the first log's distance, both remarks, and the clock position that spans
+  more hours, or the first log's if they span the same. A merged running defect takes the outer
+  distance, and chooses its clock position, at each end separately.
 - A clock position that's given at only one of a running defect's markers holds for both.
 - A running defect that's still open at its run's STOP ends there, as if at an F with no clock
   position and no remark. Its number is free in the next run, where an F can't close it.

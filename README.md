@@ -200,9 +200,10 @@ libraries on trust. Where they speak of a defect, they leave out features, which
   lies between them. Two that could merge do, unless one of them merged with another that's closer,
   or as close and earlier in its log.
 - **Nothing lost.** Each observation of either survey is in the combined one exactly once, alone or
-  merged, with its grade, and none is made up. A merged one has both crews' remarks and the first
-  crew's clock position. A merged running defect covers both crews' stretches. A merged point is at
-  the first crew's distance, so the rules below don't keep the second crew's spot from being sound.
+  merged, with its grade, and none is made up. A merged one has both crews' remarks. At each end it
+  has the clock position that spans more hours, or the first crew's if they span the same. A merged
+  running defect covers both crews' stretches. A merged point is at the first crew's distance, so the
+  rules below don't keep the second crew's spot from being sound.
 - **Unseen.** No part of the pipe that neither camera reached is in a sound section, whatever the
   list or the reach says. `unseen()`, the unseen sections and the `UNSEEN` entries that are written
   each cover exactly those parts.

@@ -1,5 +1,6 @@
 // Rewrites surveys that were made from opposite ends of a pipe as one.
 
+import ./arc { Arc }
 import ./matching { Source, are_closest_first, pair_up }
 import ./observation { Mark, Observation }
 import ./refusal { Refusal }
@@ -148,7 +149,7 @@ fn observation_from(source: Source, first: [Observation], second: [Observation])
   }
 }
 
-// Takes the first crew's reading, and not an average that nobody recorded. But a running defect
+// Takes the first crew's distance, and not an average that nobody recorded. But a running defect
 // takes the outer distance at each end, so that no part of it that either crew saw becomes sound.
 fn merged(a: Observation, b: Observation) -> Observation {
   if not a.is_running() {
@@ -163,7 +164,12 @@ fn merged(a: Observation, b: Observation) -> Observation {
 }
 
 fn merged_mark(a: Mark, b: Mark, distance: Distance) -> Mark {
-  Mark { distance, clock: a.clock, remark: joined_remarks(a.remark, b.remark) }
+  Mark { distance, clock: wider_of(a.clock, b.clock), remark: joined_remarks(a.remark, b.remark) }
+}
+
+// A tie goes to the first. Two marks only merge if both have a clock position, or neither has.
+fn wider_of(a: Arc?, b: Arc?) -> Arc? {
+  if a is some(ours) and b is some(theirs) and theirs.sweep > ours.sweep { b } else { a }
 }
 
 fn joined_remarks(a: Str, b: Str) -> Text {
@@ -197,10 +203,14 @@ spec fn stands_for(made: Observation, a: Observation, b: Observation) -> Bool {
   is_in_place
     and made.code == a.code
     and made.is_running() == a.is_running()
-    and made.start.clock == a.start.clock
-    and made.last().clock == a.last().clock
+    and has_wider_clock(made.start, a.start, b.start)
+    and has_wider_clock(made.last(), a.last(), b.last())
     and keeps_both(made.start.remark, a.start.remark, b.start.remark)
     and keeps_both(made.last().remark, a.last().remark, b.last().remark)
+}
+
+spec fn has_wider_clock(made: Mark, a: Mark, b: Mark) -> Bool {
+  made.clock == if hours_of(a) >= hours_of(b) { a.clock } else { b.clock }
 }
 
 spec fn hours_of(mark: Mark) -> Int { mark.clock?.sweep else 0 }
