@@ -1,9 +1,7 @@
 # Notes
 
 ## Open questions
-- **Should a reach join two defects that have unseen pipe between them?** The ticket's words would
-  make that pipe defective, but rule 3 says that it's marked unseen. Rule 3 is kept: the two stay
-  apart, and so does any sound pipe between them. The county may still want to line them as one job.
+None.
 
 ## Rules that must always hold
 1. **Reversal.** Reversing a log twice restores every distance, clock position and code exactly.

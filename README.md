@@ -33,6 +33,9 @@ ends of a pipe as one log, with any stretch that neither camera reached marked a
     52.5    FC 08-11
     61.5    STOP
 
+Where two observations merge, the log has whichever clock position spans more hours, or the first
+crew's if they span the same.
+
 Logs that give different lengths are refused, unless you give the pipe's length after the hours, as
 in `300 1 61800` for 61.8 m. That replaces both logs' own. Each crew's distances stay as written,
 from its own manhole. It's refused if it isn't above 0, or if either log has a `STOP` beyond it.
@@ -163,9 +166,14 @@ A clock position is an hour, such as `03`, or a clockwise range, such as `10-02`
   can't be told from a whole one. If a lost run overlapped a kept one, its defects show as sound.
 - A merged point is at the first crew's position, so the second crew's spot may show as sound. The
   tolerance is your word that the two are one defect.
+- Two defects within the tolerance may merge though neither camera reached the other's, if no unseen
+  pipe lies between them.
+- A `STOP` is the farthest that its camera got, so an observation beyond it is refused. So is an `F`
+  at a shorter distance than its `S`.
 - Without a list, no code is checked or turned around, and each counts as a defect. A slip such as
   `CLS1` passes for a code, "bends left" still says so when reversed, and a tap isn't sound.
 - A list is taken on trust. A defect that it grades 0 shows as sound.
+- A reach joins nothing across unseen pipe, even where the county would line both sides as one job.
 - With a reach, a section doesn't say which of its pipe is sound or milder. Ask again with none to
   see that.
 - The time to combine grows with the square of how many of one code start within one tolerance: 20,000

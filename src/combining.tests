@@ -92,6 +92,11 @@ test "nothing merges across an unseen stretch, however short" {
     == "0.0 START | 8.0 OB | 8.0 STOP | 8.0 UNSEEN 8.001 | 8.001 START | 8.001 OB | 20.0 STOP"
 }
 
+test "two defects may merge though neither camera reached the other's" {
+  blocked = "0 START | 9.9 OB | 10 STOP"
+  expect both(blocked, blocked) == "0.0 START | 9.9 OB | 20.0 STOP"
+}
+
 test "one crew's observations never merge with each other" {
   expect both("0 START | 9 RF | 9 RF | 20 STOP", "") == "0.0 START | 9.0 RF | 9.0 RF | 20.0 STOP"
 }
