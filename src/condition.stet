@@ -104,11 +104,6 @@ pub fn sections_of(found: Findings) -> List<Section> {
     is_shown(defective, sliver, :defective) == found.has_defect(sliver)
   }
 
-  prove every sliver: Int {
-    is_covered(not_sound, sliver)
-      == (is_covered(unseen, sliver) or is_shown(defective, sliver, :defective))
-  }
-
   prove every each in found.defects {
     every gap in sound { gap.is_clear_of(each.extent) }
   } by {
@@ -186,10 +181,6 @@ fn defective_sections(found: Findings) -> List<Section> {
   graded = found.defects.map(each => Graded { extent: each.extent, grade: each.grade else never })
   prove every i, each in found.defects {
     graded[i].extent == each.extent and each.grade == graded[i].grade
-  }
-
-  prove every part in worst_parts(graded) {
-    part.extent.start == part.extent.end or part.extent.covers(part.extent.end.units - 1)
   }
 
   worst_parts(graded)
@@ -301,7 +292,7 @@ spec fn Section.is_whole(self, found: Findings) -> Bool {
 }
 
 // Whether the pipe is like this section on both sides of a spot, with nothing there to part it.
-pub spec fn Section.runs_past(self, found: Findings, at: Int) -> Bool {
+spec fn Section.runs_past(self, found: Findings, at: Int) -> Bool {
   match @condition {
     :sound => is_sound_around(found, at)
     :defective => is_graded_around(found, @grade, at)

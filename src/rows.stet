@@ -62,6 +62,8 @@ pub proof fn reversing_mirrors_the_rows(survey: Survey, reach: Measure) {
   (ours, theirs) = (Findings.of(survey), Findings.of(survey.reversed()))
   (our_rows, their_rows) = (with_rows(ours, reach), with_rows(theirs, reach))
   condition.reversing_gives_the_opposite(survey)
+
+  // Each row from one end is a row from the other, and so the sections are the same.
   rows_have_counterparts(ours, theirs, our_rows, their_rows, reach)
   rows_have_counterparts(theirs, ours, their_rows, our_rows, reach)
   condition.opposites_have_mirrored_sections(our_rows, their_rows)
@@ -81,7 +83,6 @@ pub proof fn more_defects_lower_nothing(before: Survey, after: Survey, reach: Me
   }
 
   (fewer, more) = (Findings.of(before), Findings.of(after))
-  prove every each in fewer.defects { more.defects.has(each) }
   rows_only_grow(fewer, more, with_rows(fewer, reach), with_rows(more, reach), reach)
   worse_findings_are_no_milder(with_rows(fewer, reach), with_rows(more, reach))
 }

@@ -145,8 +145,6 @@ pub proof fn covered_part_is_inside_one(stretches: [Stretch], part: Stretch) {
   require every sliver in part.start.units..part.end.units { is_covered(stretches, sliver) }
   claim is_inside_one(stretches, part)
 
-  prove is_covered(stretches, part.start.units)
-
   if stretches.first_where(each => each.covers(part.start.units)) is some(first) {
     prove not is_covered(stretches, first.end.units)
   }

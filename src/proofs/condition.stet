@@ -43,13 +43,12 @@ pub proof fn reversing_gives_the_opposite(survey: Survey) {
   claim has_counterparts(ours, theirs) and has_counterparts(theirs, ours)
   claim are_opposite(ours, theirs)
 
+  // An observation's counterpart is the one with its index.
   turned = survey.reversed()
   prove every i, each in survey.observations {
     each.extent().faces(turned.observations[i].extent(), survey.pipe.length)
       and survey.grade_of(each) == turned.grade_of(turned.observations[i])
   }
-
-  prove has_counterparts(ours, theirs) and has_counterparts(theirs, ours)
 }
 
 pub proof fn opposites_have_mirrored_sections(ours: Findings, theirs: Findings) {
@@ -61,7 +60,6 @@ pub proof fn opposites_have_mirrored_sections(ours: Findings, theirs: Findings) 
 
   // The argument runs both ways, so it needs the same of their findings.
   sections_are_a_map(theirs)
-  prove are_opposite(theirs, ours)
 
   prove every a in our_map {
     any b in their_map { a.faces(b, ours.length) }
@@ -89,7 +87,7 @@ pub spec fn Section.belongs_to(self, found: Findings) -> Bool {
     }
 }
 
-pub spec fn Section.is_true_of(self, found: Findings, sliver: Int) -> Bool {
+spec fn Section.is_true_of(self, found: Findings, sliver: Int) -> Bool {
   match @condition {
     :sound => @grade is none and found.has_seen(sliver) and not found.has_defect(sliver)
     :unseen => @grade is none and not found.has_seen(sliver)
@@ -117,14 +115,6 @@ pub proof fn sections_are_a_map(found: Findings) {
     }
   }
 
-  prove every section in all {
-    every at in section.stretch.start.units + 1..section.stretch.end.units {
-      section.runs_past(found, at)
-    }
-  } by {
-    prove section.is_true_of(found, at - 1) and section.is_true_of(found, at)
-  }
-
   prove every sliver in 0..found.length.units {
     any section in all { section.stretch.covers(sliver) }
   } by {
@@ -140,13 +130,8 @@ pub proof fn what_belongs_is_a_section(found: Findings, all: [Section], section:
   claim all.has(section)
 
   spec first = section.stretch.start.units
-  prove section.is_true_of(found, first)
   prove every other in all {
     if other.stretch.covers(first) { other == section }
-  } by {
-    prove other.is_true_of(found, first)
-    prove other.is_like(section)
-    prove every at: Int { other.runs_past(found, at) == section.runs_past(found, at) }
   }
 }
 
@@ -162,17 +147,7 @@ proof fn spot_is_shown(found: Findings, all: [Section], defect: Defect, at: Int)
   if defect.extent.start < defect.extent.end {
     spec beside = min(at, defect.extent.end.units - 1)
     prove defect.extent.covers(beside) and is_shown(all, beside, :defective)
-    prove every section in all {
-      if section.stretch.covers(beside) { section.is_true_of(found, beside) }
-    }
   }
-}
-
-// A sliver has one condition and grade, from either end.
-proof fn slivers_agree(ours: Findings, theirs: Findings, a: Section, b: Section, sliver: Int) {
-  require are_opposite(ours, theirs), 0 <= sliver < ours.length.units
-  require a.is_true_of(ours, sliver), b.is_true_of(theirs, ours.length.units - 1 - sliver)
-  claim a.is_like(b)
 }
 
 // What parts two sections from one end does so from the other.
@@ -189,8 +164,6 @@ proof fn lengths_agree(ours: Findings, theirs: Findings, a: Section, b: Section)
   require a.stretch.start < a.stretch.end, b.stretch.covers(length - 1 - a.stretch.start.units)
 
   claim a.faces(b, ours.length)
-
-  slivers_agree(ours, theirs, a, b, a.stretch.start.units)
 
   // Each of their four ends is an end from the other side too.
   spots_agree(ours, theirs, a, b, length - b.stretch.end.units)

@@ -50,10 +50,6 @@ proof fn short_gap_is_a_link(found: Findings, parts: [Stretch], link: Defect, re
   require gap.start < gap.end, gap.end - gap.start <= reach, is_inside_one(found.seen, gap)
 
   claim is_link(found, link, reach)
-
-  prove any a in found.defects { a.grade == link.grade and a.extent.end == gap.start }
-  prove any b in found.defects { b.grade == link.grade and b.extent.start == gap.end }
-  prove every sliver in gap.start.units..gap.end.units { found.has_seen(sliver) }
 }
 
 // Any gap between two defects in a row is no longer than the reach, and was seen, so it's linked.
@@ -85,12 +81,7 @@ proof fn row_is_spanned(
     spec between = Stretch { start: a.extent.end, end: b.extent.start }
     stretch.covered_part_is_inside_one(found.seen, between)
     prove is_inside_one(parts, a.extent) and is_inside_one(parts, b.extent)
-    prove parts[0].start <= between.start and between.end <= parts[parts.size - 1].end
     prove every gap in gaps { gap.is_clear_of(between) or between.contains(gap) }
-    prove every sliver in between.start.units..between.end.units {
-      found.has_grade(a.grade, sliver)
-        or any link in links { link.grade == a.grade and link.extent.covers(sliver) }
-    }
   }
 }
 
@@ -103,6 +94,7 @@ spec fn is_within(ours: Findings, others: Findings) -> Bool {
   }
 }
 
+// Wherever one map has a grade, a defect of that grade is, and the other map shows it or worse.
 proof fn worse_findings_are_no_milder(fewer: Findings, more: Findings) {
   require is_within(fewer, more)
   claim is_no_milder(sections_of(more), sections_of(fewer))
@@ -117,7 +109,6 @@ proof fn worse_findings_are_no_milder(fewer: Findings, more: Findings) {
       }
     }
   } by {
-    prove fewer.has_grade(section.grade, sliver)
     prove more.has_grade(section.grade, sliver)
     prove is_shown(after, sliver, :defective)
   }
@@ -155,8 +146,6 @@ proof fn rows_only_grow(
     every b in fewer.defects {
       if are_in_a_row(fewer, a, b, reach) { is_spanned(a, b, more_rows.defects) }
     }
-  } by {
-    prove more.defects.has(a) and more.defects.has(b) and are_in_a_row(more, a, b, reach)
   }
 }
 
@@ -168,7 +157,6 @@ proof fn links_add_only_defective_sections(found: Findings, linked: Findings, re
   }
 
   condition.sections_are_a_map(found)
-  condition.sections_are_a_map(linked)
   prove every row in sections_of(linked) {
     if row.condition != :defective { sections_of(found).has(row) }
   } by {
@@ -177,30 +165,11 @@ proof fn links_add_only_defective_sections(found: Findings, linked: Findings, re
   }
 }
 
+// A sound or unseen section that ends at a link ends at one of the link's two defects too.
 proof fn belongs_without_links(found: Findings, linked: Findings, row: Section, reach: Measure) {
   require has_rows(linked, found, reach), row.belongs_to(linked), row.condition != :defective
   require every each in linked.defects { row.stretch.is_clear_of(each.extent) }
   claim row.belongs_to(found)
-
-  prove row.stretch.start < row.stretch.end
-  prove every each in linked.defects {
-    every at: Int {
-      if each.extent.touches(at) and row.stretch.touches(at) {
-        any own in found.defects { own.extent.touches(at) }
-      }
-    }
-  }
-
-  prove every at: Int {
-    if row.stretch.touches(at) { row.runs_past(found, at) == row.runs_past(linked, at) }
-  }
-
-  prove row.stretch.touches(row.stretch.start.units) and row.stretch.touches(row.stretch.end.units)
-  prove every sliver in row.stretch.start.units..row.stretch.end.units {
-    row.is_true_of(found, sliver)
-  } by {
-    prove row.is_true_of(linked, sliver)
-  }
 }
 
 // Two defects that are in a row from one end are in one from the other, in the opposite order.
@@ -230,30 +199,9 @@ proof fn rows_have_counterparts(
   } by {
     if theirs.defects.first_where(each => a.faces(each, ours.length)) is some(far)
         and theirs.defects.first_where(each => b.faces(each, ours.length)) is some(near) {
-      prove every other in near.extent.end.units..far.extent.start.units {
-        theirs.has_seen(other)
-      } by {
-        prove ours.has_seen(length - 1 - other)
-      }
+      prove every other in near.extent.end.units..far.extent.start.units { theirs.has_seen(other) }
 
       prove is_spanned(near, far, their_rows.defects)
-    }
-  }
-
-  prove every each in our_rows.defects {
-    every sliver: Int {
-      if each.extent.covers(sliver) { their_rows.has_grade(each.grade, length - 1 - sliver) }
-    }
-  }
-
-  prove every each in our_rows.defects {
-    every at: Int {
-      if each.extent.touches(at) { their_rows.has_grade_at(each.grade, length - at) }
-    }
-  } by {
-    if each.extent.start < each.extent.end {
-      spec beside = min(at, each.extent.end.units - 1)
-      prove each.extent.covers(beside) and their_rows.has_grade(each.grade, length - 1 - beside)
     }
   }
 }
