@@ -1,7 +1,9 @@
 # Notes
 
 ## Open questions
-None.
+- **Does rule 12 reach across a merge?** It's taken to be about the survey whose sections are shown.
+  If the second crew has an `OB` at what the first calls 5.3 m, and the first then logs one at 5 m,
+  they merge at 5 m within 0.3 m, and 5.3 m turns sound. The ticket keeps merged distances as they were.
 
 ## Rules that must always hold
 1. **Reversal.** Reversing a log twice restores every distance, clock position and code exactly.
