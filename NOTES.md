@@ -1,10 +1,5 @@
 # Notes
 
-## Open questions
-- **Does rule 12 reach across a merge?** It's taken to be about the survey whose sections are shown.
-  If the second crew has an `OB` at what the first calls 5.3 m, and the first then logs one at 5 m,
-  they merge at 5 m within 0.3 m, and 5.3 m turns sound. The ticket keeps merged distances as they were.
-
 ## Rules that must always hold
 1. **Reversal.** Reversing a log twice restores every distance, clock position and code exactly.
    Reversing it once leaves each defect at the same spot on the pipe's wall, and changes no grade.
@@ -28,8 +23,8 @@
     end.
 11. **Any module.** A survey or a list gives the same answers in whichever module of a program it's
     used.
-12. **One more defect.** With any reach, logging one more defect never lowers the grade shown at any
-    spot, or makes it sound.
+12. **One more defect.** With any reach, adding one more defect to the survey whose sections are shown
+    never lowers the grade at any spot, or makes it sound.
 13. **Wall.** At each end, a merged observation spans as many clock hours as the wider of the two
     crews' readings.
 
