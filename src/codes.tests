@@ -1,4 +1,4 @@
-import ./samples { codes_of, county_list }
+import ./samples { codes_of, county_list, refusal_of }
 
 fn listed(list: Str, code: Str) -> Listing? { codes_of(list).get(code) }
 
@@ -15,12 +15,9 @@ test "a list has a log's encoding, line ends, blank lines and comments" {
   expect parse_codes(concat(["CL 2\n# ", [0xe9]])) fails BadLog { line: 2, problem: :not_utf8 }
 }
 
-fn refusal(list: Str) -> Text {
-  _ = codes_of(list) catch bad { return "{bad.line} {bad.problem.name}" }
-  "accepted"
-}
+fn list_refusal(list: Str) -> Text { refusal_of(() => codes_of(list)) }
 
-test refusal {
+test list_refusal {
   ""                                      => "accepted"
   "S 1 | F 1 | S1A 1 | STOPS 1 | E1 1"    => "accepted"
   "CL 2 | cl 2"                           => "2 repeated_code"

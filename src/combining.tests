@@ -2,11 +2,9 @@ import ./condition { sections }
 import ./reading { parse }
 import ./samples {
   Place, Trip, county_list, distance_at, entries_of, from_a, from_b, graded_from_a, graded_from_b,
-  log_between, written_entries,
+  log_between, usual, written_entries,
 }
 import ./writing { write }
-
-const usual = Tolerance { distance: 0.3, hours: 1 }
 
 // The pipe is 20 m long.
 fn both(a: Str, b: Str) -> Text { written_entries(combine(from_a(a), from_b(b), usual).survey) }

@@ -3,7 +3,7 @@ import ./entry { distance_text }
 import ./reading { parse, parse_with_codes }
 import ./samples {
   Place, Trip, codes_of, county_list, distance_at, entries_of, from_a, from_b, graded_from_a,
-  graded_from_b, outline_of, was_passed,
+  graded_from_b, outline_of, usual, was_passed,
 }
 import ./tolerance { Tolerance }
 import ./writing { write }
@@ -107,14 +107,14 @@ test graded {
 test "bends that both crews saw leave the pipe sound" {
   first = graded_from_a("0 START | 8 LL | 10 LL | 12 STOP")
   second = graded_from_b("0 START | 10.1 LR | 12 LL | 14 STOP")
-  whole = combine(first, second, Tolerance { distance: 0.3, hours: 1 }).survey
+  whole = combine(first, second, usual).survey
   expect graded_outline(whole) == "sound to 20"
 }
 
 test "a combined survey is graded, and so is its log if that's read with the list" {
   first = graded_from_a("0 START | 6 DS S1 | 9 OB | 9 STOP")
   second = graded_from_b("0 START | 0 TF | 3 JU | 5 WL S1 | 8 STOP")
-  whole = combine_with_length(first, second, Tolerance { distance: 0.3, hours: 1 }, 20.4).survey
+  whole = combine_with_length(first, second, usual, 20.4).survey
   expect whole.observations.any(each => each.code == "JD" and each.start.distance == 17.4)
   expect graded_outline(whole)
     == "sound to 6, 1 to 9, 5 to 9, unseen to 12.4, sound to 17.4, 4 to 17.4, sound to 20.4"

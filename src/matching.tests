@@ -1,4 +1,4 @@
-import ./samples { Trip, distance_at, entries_of, from_a }
+import ./samples { Trip, distance_at, entries_of, from_a, usual }
 
 fn merged_pairs(sources: [Source]) -> List<(Int, Int)> {
   sources.filter_map(source => some((Int(try source.first), Int(try source.second)))).sorted()
@@ -6,8 +6,7 @@ fn merged_pairs(sources: [Source]) -> List<(Int, Int)> {
 
 fn pairs(a: Str, b: Str) -> List<(Int, Int)> {
   (first, second) = (from_a("0 START | {a} | 20 STOP"), from_a("0 START | {b} | 20 STOP"))
-  limit = Tolerance { distance: 0.3, hours: 1 }
-  merged_pairs(pair_up(first.observations, second.observations, first.seen, limit))
+  merged_pairs(pair_up(first.observations, second.observations, first.seen, usual))
 }
 
 test "an observation goes with the closest that it could, by distance and then by clock" {

@@ -1,7 +1,7 @@
 import ./arc { Arc }
 import ./samples {
   Place, Trip, county_list, distance_at, entries_of, from_a, graded_from_a, log_between,
-  observed_on,
+  observed_on, refusal_of,
 }
 import ./writing { write }
 
@@ -97,12 +97,9 @@ test "a running defect that's still open ends at the STOP of its own run" {
     == [("A", 1, 2), ("B", 3, 9)]
 }
 
-fn refusal(log: [u8]) -> Text {
-  _ = parse(log) catch bad { return "{bad.line} {bad.problem.name}" }
-  "accepted"
-}
+fn log_refusal(log: [u8]) -> Text { refusal_of(() => parse(log)) }
 
-test refusal {
+test log_refusal {
   ""                                    => "1 missing_header"
   "pipe P\nfrom A\nlength 9 m\n0 START" => "1 missing_header"
   "pipe P\ncrew Ann"                    => "2 bad_header"
@@ -116,9 +113,9 @@ test refusal {
   "pipe P\nfrom A\nto B\nlength 9 yd"   => "4 bad_length"
 }
 
-expect refusal(concat(["pipe P\nfrom ", [0xe9]])) == "2 not_utf8"
+expect log_refusal(concat(["pipe P\nfrom ", [0xe9]])) == "2 not_utf8"
 
-fn body_refusal(entries: Str) -> Text { refusal(log_between("A", "B", entries)) }
+fn body_refusal(entries: Str) -> Text { log_refusal(log_between("A", "B", entries)) }
 
 // The first entry is on line 5.
 test body_refusal {
@@ -183,7 +180,7 @@ fn expect_nothing_hidden_by(char: Char) {
     (6, log_between("A", "B", "0 START | # note{char}9 OB | 20 STOP")),
   ] {
     due: Text = if starts_a_line(char) { "{line} bad_line_ending" } else { "accepted" }
-    expect refusal(log) == due
+    expect log_refusal(log) == due
   }
 }
 
@@ -212,20 +209,17 @@ test "a list that has all of a log's codes changes nothing that's read" (trips: 
   expect write(graded) == write(plain)
 }
 
-fn refusal_by(list: Str, entries: Str) -> Text {
-  _ = graded_from_a(entries, list) catch bad { return "{bad.line} {bad.problem.name}" }
-  "accepted"
-}
-
 test "a log is refused at the first line whose code isn't listed" {
   slip = "0 START | 6 CLS1 12 | 9 CLF1 | 20 STOP"
-  expect refusal_by(county_list, slip) == "6 unlisted_code"
+  expect refusal_of(() => graded_from_a(slip)) == "6 unlisted_code"
   expect body_refusal(slip) == "accepted"
-  expect refusal_by(county_list, "0 START | 9 cl S1 | 9 CLF1 | 2 RF | 20 STOP") == "7 unlisted_code"
-  expect refusal_by(county_list, "0 START | 6 CL S1 | 9 CK F1 | 20 STOP") == "7 unlisted_code"
+  expect refusal_of(() => graded_from_a("0 START | 9 cl S1 | 9 CLF1 | 2 RF | 20 STOP"))
+    == "7 unlisted_code"
+  expect refusal_of(() => graded_from_a("0 START | 6 CL S1 | 9 CK F1 | 20 STOP"))
+    == "7 unlisted_code"
 }
 
 test "an empty list allows no code" {
-  expect refusal_by("", "0 START | 20 STOP") == "accepted"
-  expect refusal_by("", "0 START | 6 CL | 20 STOP") == "6 unlisted_code"
+  expect refusal_of(() => graded_from_a("0 START | 20 STOP", list: "")) == "accepted"
+  expect refusal_of(() => graded_from_a("0 START | 6 CL | 20 STOP", list: "")) == "6 unlisted_code"
 }

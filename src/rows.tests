@@ -1,9 +1,8 @@
 import ./combining { combine }
 import ./samples {
-  Place, distance_at, from_a, graded_from_a, graded_from_b, outline_of, written_entries,
+  Place, distance_at, from_a, graded_from_a, graded_from_b, outline_of, usual, written_entries,
 }
 import ./stretch { Distance }
-import ./tolerance { Tolerance }
 
 const list: Str = "RF 1 | DS 1 | CL 2 | FC 3 | OB 5 | TF 0"
 const rooted: Str = "0 START | 3 RF | 4 RF | 5 RF | 6.5 RF | 20 STOP"
@@ -58,7 +57,7 @@ test "a row doesn't grow toward a manhole" {
 test "a row may be of both crews' defects, which stay in the log" {
   first = graded_from_a("0 START | 8 RF | 9 RF | 10 STOP", list)
   second = graded_from_b("0 START | 9 RF | 10 RF | 10.5 STOP", list)
-  whole = combine(first, second, Tolerance { distance: 0.3, hours: 1 }).survey
+  whole = combine(first, second, usual).survey
   expect outline(whole, 1) == "sound to 8, 1 to 11, sound to 20"
   expect written_entries(whole) == "0.0 START | 8.0 RF | 9.0 RF | 10.0 RF | 11.0 RF | 20.0 STOP"
 }

@@ -4,9 +4,11 @@ import ./arc { Arc }
 import ./codes { CodeList, parse_codes }
 import ./condition { Section }
 import ./observation { Mark, Observation }
+import ./problem { BadLog }
 import ./reading { parse, parse_with_codes }
 import ./stretch { Distance, Measure }
 import ./survey { Survey }
+import ./tolerance { Tolerance }
 import ./writing { write }
 
 // Puts a header of four lines before some entries, which have " | " between them.
@@ -29,6 +31,14 @@ pub fn graded_from_a(entries: Str, list: Str = county_list) -> Survey {
 
 pub fn graded_from_b(entries: Str, list: Str = county_list) -> Survey {
   parse_with_codes(log_between("B", "A", entries), codes_of(list))
+}
+
+pub const usual = Tolerance { distance: 0.3, hours: 1 }
+
+// Returns the line and the problem that a log or a list is refused with, or else "accepted".
+pub fn refusal_of<T>(read: fn() -> T fails BadLog) -> Text {
+  _ = read() catch bad { return "{bad.line} {bad.problem.name}" }
+  "accepted"
 }
 
 // Generated surveys have few codes and places, so that their observations often meet.

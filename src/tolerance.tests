@@ -1,10 +1,8 @@
-import ./samples { from_a }
+import ./samples { from_a, usual }
 
 fn only(entries: Str) -> Observation { from_a("0 START | {entries} | 20 STOP").observations[0] }
 
-fn agree(a: Str, b: Str) -> Bool {
-  Tolerance { distance: 0.3, hours: 1 }.compare(only(a), only(b)) is not none
-}
+fn agree(a: Str, b: Str) -> Bool { usual.compare(only(a), only(b)) is not none }
 
 test agree {
   "5 CL", "5 cl"                                    => true
