@@ -2,8 +2,12 @@
 
 import ./src/arc { Arc }
 import ./src/observation { Mark }
-import ./src/samples { Trip, entries_of, from_a, from_b, observed_on }
+import ./src/samples {
+  Trip, codes_of, entries_of, example_list, from_a, from_b, graded_from_a, graded_from_b,
+  log_between, observed_on, outline_of, usual, written_entries,
+}
 import ./src/tolerance { Tolerance }
+import ./src/stretch
 
 // Turns a mark of the 20 m pipe around, without the library.
 fn turned(mark: Mark) -> Mark {
@@ -35,6 +39,80 @@ test "the header that's kept names the same pipe, in the same unit" {
   first = reading.parse("pipe Elm St; #2\nfrom mh 1\nto MH é\nlength 61.507 {symbol}")
   expect pipe_of(reading.parse(writing.write(first)))
     == Pipe { name: "Elm St; #2", start_manhole: "mh 1", end_manhole: "MH é", length: 61.507, unit }
+}
+
+fn first_crew(entries: Str) -> Survey { graded_from_a(entries, example_list) }
+fn second_crew(entries: Str) -> Survey { graded_from_b(entries, example_list) }
+fn read_with_list(log: Str) -> Survey { reading.parse_with_codes(log, codes_of(example_list)) }
+
+test "opposite codes share a row, and a worse row takes over from it" {
+  surveyed = first_crew("0 START | 2 JU | 3 JD | 3.5 OB | 4 JU | 5 OB | 20 STOP")
+  expect outline_of(rows.sections_with_reach(surveyed, 1.5))
+    == "sound to 2, 4 to 3.5, 5 to 5, sound to 20"
+  expect outline_of(rows.sections_with_reach(surveyed.reversed(), 1.5))
+    == "sound to 15, 5 to 16.5, 4 to 18, sound to 20"
+  expect outline_of(rows.sections_with_reach(surveyed, 1.499))
+    == "sound to 2, 4 to 3.5, 5 to 3.5, 4 to 4, sound to 5, 5 to 5, sound to 20"
+}
+
+test "a tolerance and a reach are in the logs' own unit" {
+  first = log_between("A", "B", "0 START | 4 RF 03 | 12 STOP").replace("20 m", "20 ft")
+  second = log_between("B", "A", "0 START | 15.5 RF 09 | 16 STOP").replace("20 m", "20 ft")
+  (ours, theirs) = (read_with_list(first), read_with_list(second))
+
+  merged = combining.combine(ours, theirs, Tolerance { distance: 0.5, hours: 0 }).survey
+  expect writing.write(merged).contains("length 20.0 ft")
+  expect written_entries(merged) == "0.0 START | 4.0 RF 03 | 20.0 STOP"
+
+  apart = combining.combine(ours, theirs, Tolerance { distance: 0.499, hours: 0 }).survey
+  expect written_entries(apart) == "0.0 START | 4.0 RF 03 | 4.5 RF 03 | 20.0 STOP"
+  expect outline_of(rows.sections_with_reach(apart, 0.5)) == "sound to 4, 1 to 4.5, sound to 20"
+}
+
+test "a full circle is within an hour of 01-12, and is the wider of the two" {
+  first = first_crew("0 START | 5 CL 01-12 | 9 FC 12-12 | 20 STOP")
+  second = second_crew("0 START | 11 FC 03-03 | 15 CL 03-03 | 20 STOP")
+  expect written_entries(combining.combine(first, second, usual).survey)
+    == "0.0 START | 5.0 CL 09-09 | 9.0 FC 12-12 | 20.0 STOP"
+  expect written_entries(combining.combine(first, second, Tolerance { ..usual, hours: 0 }).survey)
+    == "0.0 START | 5.0 CL 01-12 | 5.0 CL 09-09 | 9.0 FC 12-12 | 20.0 STOP"
+}
+
+test "a crew that goes back fills in what a combined survey left unseen" {
+  first = first_crew("0 START | 8 OB | 8 STOP")
+  second = second_crew("0 START | 9 OB ; grease | 9 STOP")
+  blocked = combining.combine(first, second, usual).survey
+  expect blocked.unseen() == [stretch.Stretch { start: 8, end: 11 }]
+
+  third = second_crew("0 START | 9.1 OB ; passed | 10 FC | 12 STOP")
+  expect written_entries(combining.combine(blocked, third, usual).survey)
+    == "0.0 START | 8.0 OB | 10.0 FC | 11.0 OB ; grease / passed | 20.0 STOP"
+}
+
+test "a merged point is shown where the first crew saw it" {
+  second = second_crew("0 START | 14.7 OB | 20 STOP")
+  alone = combining.combine(first_crew("0 START | 20 STOP"), second, usual).survey
+  expect outline_of(condition.sections(alone)) == "sound to 5.3, 5 to 5.3, sound to 20"
+
+  merged = combining.combine(first_crew("0 START | 5 OB | 20 STOP"), second, usual).survey
+  expect outline_of(condition.sections(merged)) == "sound to 5, 5 to 5, sound to 20"
+}
+
+fn reason_to_refuse(second_header: Str) -> Text {
+  first = read_with_list("pipe P\nfrom A\nto B\nlength 20 m")
+  second = read_with_list(second_header.replace(" | ", "\n"))
+  negative = Tolerance { ..usual, distance: -0.001 }
+  _ = combining.combine(first, second, negative) catch refusal { return refusal.name }
+  "accepted"
+}
+
+// Each row mends the fault that the one above was refused for.
+test reason_to_refuse {
+  "pipe Q | from B | to C | length 30 ft" => "different_pipes"
+  "pipe P | from B | to C | length 30 ft" => "not_opposite_ends"
+  "pipe P | from B | to A | length 30 ft" => "different_units"
+  "pipe P | from B | to A | length 30 m"  => "different_lengths"
+  "pipe P | from B | to A | length 20 m"  => "negative_tolerance"
 }
 
 // Each module of a C++ program may have its own copy of the library, and each copy hashes with its

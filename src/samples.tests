@@ -22,6 +22,9 @@ pub fn from_b(entries: Str) -> Survey { parse(log_between("B", "A", entries)) }
 pub const county_list: Str =
   "DS 1 | CL 2 | FC 3 | OB 5 | JU 4 JD | JD 4 JU | TF 0 | WL 0 | LL 0 LR | LR 0 LL"
 
+// The codes of examples/codes.txt.
+pub const example_list: Str = "{county_list} | RF 1"
+
 // Reads a list whose lines have " | " between them.
 pub fn codes_of(list: Str) -> CodeList { parse_codes(list.replace(" | ", "\n")) }
 
