@@ -3,15 +3,14 @@
 part proofs/condition
 
 import ./codes { Grade }
-import ./findings { Defect, Findings, has_defect }
+import ./findings { Defect, Findings, has_defect, is_above }
 import ./grading { Graded, worst_parts }
+import ./section {
+  Condition, Section, are_in_sequence, are_mirrored, clear_of_what_is_shown, is_map_of,
+  is_on_the_map, is_shown, is_sound_around, lies_on_defects, spot_is_shown,
+}
 import ./stretch { Distance, Stretch, are_in_order, is_covered, is_inside_one, is_touched }
 import ./survey { Survey }
-
-pub type Condition = sound | defective | unseen
-
-// Only a defective section has a grade, and only if its survey has a list of codes.
-pub data Section { stretch: Stretch, condition: Condition, grade: Grade? = none }
 
 // Returns sections that run from one manhole to the other, each starting where the last ended.
 // Each length of pipe has the highest grade of its defects, and those of one grade that meet share
@@ -130,26 +129,6 @@ pub proof fn reversing_mirrors_the_sections(survey: Survey) {
   opposites_have_mirrored_sections(Findings.of(survey), Findings.of(survey.reversed()))
 }
 
-// A gap that no section reaches into has none of a defect that's on the map.
-proof fn clear_of_what_is_shown(all: [Section], extent: Stretch, grade: Grade?, gap: Stretch) {
-  require gap.start < gap.end, is_on_the_map(all, extent, grade)
-  require every section in all { section.stretch.is_clear_of(gap) }
-  claim gap.is_clear_of(extent)
-
-  spec shared = max(gap.start.units, extent.start.units)
-  prove not (gap.covers(shared) and extent.covers(shared))
-}
-
-// A defective section reaches into no gap that's clear of all the defects.
-proof fn lies_on_defects(section: Section, found: Findings, gap: Stretch) {
-  require gap.start < gap.end, section.shows_the_worst(found)
-  require every each in found.defects { gap.is_clear_of(each.extent) }
-  claim section.stretch.is_clear_of(gap)
-
-  spec shared = max(gap.start.units, section.stretch.start.units)
-  prove not (gap.covers(shared) and section.stretch.covers(shared))
-}
-
 // Returns just the defective sections, in any order.
 fn defective_sections(found: Findings) -> List<Section> {
   claim every section in result {
@@ -223,108 +202,6 @@ fn laid_out(unseen: [Stretch], defective: [Section], sound: [Stretch]) -> List<S
 
 fn labeled(parts: [Stretch], condition: Condition) -> List<Section> {
   parts.map(part => Section { stretch: part, condition })
-}
-
-// Whether the sections are in order, with no overlap and none repeated.
-pub spec fn are_in_sequence(all: [Section]) -> Bool {
-  every j in 0..all.size {
-    every i in 0..j { all[i].stretch.is_before(all[j].stretch) }
-  }
-}
-
-// Whether two lists have the same sections, measured from opposite ends of a pipe.
-pub spec fn are_mirrored(ours: [Section], theirs: [Section], length: Distance) -> Bool {
-  ours.size == theirs.size
-    and every i, section in ours { section.faces(theirs[ours.size - 1 - i], length) }
-}
-
-pub spec fn Section.faces(self, other: Section, length: Distance) -> Bool {
-  @is_like(other) and @stretch.faces(other.stretch, length)
-}
-
-pub spec fn Section.is_like(self, other: Section) -> Bool {
-  @condition == other.condition and @grade == other.grade
-}
-
-pub spec fn Section.is_as_bad_as(self, grade: Grade?) -> Bool {
-  @condition == :defective and not is_above(grade, @grade)
-}
-
-pub spec fn is_shown(all: [Section], sliver: Int, condition: Condition) -> Bool {
-  any section in all {
-    section.condition == condition and section.stretch.covers(sliver)
-  }
-}
-
-// With no list there are no grades, and no defect is above another.
-spec fn is_above(grade: Grade?, other: Grade?) -> Bool {
-  grade is some(ours) and other is some(theirs) and ours > theirs
-}
-
-// Whether defects of the section's own grade cover all of it, and nothing worse is inside it.
-spec fn Section.shows_the_worst(self, found: Findings) -> Bool {
-  @grade != 0
-    and (@grade is none) == not found.is_graded
-    and every each in found.defects {
-      if is_above(each.grade, @grade) { each.extent.is_clear_of(@stretch) }
-    }
-    and every sliver: Int {
-      if @stretch.covers(sliver) {
-        any each in found.defects { each.grade == @grade and each.extent.covers(sliver) }
-      }
-    }
-    and if @stretch.start == @stretch.end { @stands_out(found) }
-}
-
-// Whether a section of no length has a defect of its own, and is above all else that's at its spot.
-spec fn Section.stands_out(self, found: Findings) -> Bool {
-  any each in found.defects { each.grade == @grade and each.extent == @stretch }
-    and every each in found.defects {
-      if each.extent.contains(@stretch) {
-        is_above(@grade, each.grade) or (each.grade == @grade and each.extent == @stretch)
-      }
-    }
-}
-
-// Whether a section goes as far as it can, both ways.
-spec fn Section.is_whole(self, found: Findings) -> Bool {
-  not @runs_past(found, @stretch.start.units) and not @runs_past(found, @stretch.end.units)
-}
-
-// Whether the pipe is like this section on both sides of a spot, with nothing there to part it.
-spec fn Section.runs_past(self, found: Findings, at: Int) -> Bool {
-  match @condition {
-    :sound => is_sound_around(found, at)
-    :defective => is_graded_around(found, @grade, at)
-    :unseen => 0 < at < found.length.units and not is_touched(found.seen, at)
-  }
-}
-
-spec fn is_sound_around(found: Findings, at: Int) -> Bool {
-  found.has_seen(at - 1)
-    and found.has_seen(at)
-    and every each in found.defects { not each.extent.touches(at) }
-}
-
-spec fn is_graded_around(found: Findings, grade: Grade?, at: Int) -> Bool {
-  found.has_grade(grade, at - 1) and found.has_grade(grade, at) and every each in found.defects {
-    not (is_above(each.grade, grade) and each.extent.touches(at))
-  }
-}
-
-// Whether all of a defect is in defective sections. If it has no length, one that's as bad reaches
-// it.
-spec fn is_on_the_map(all: [Section], extent: Stretch, grade: Grade?) -> Bool {
-  every sliver: Int {
-    if extent.covers(sliver) { is_shown(all, sliver, :defective) }
-  }
-    and if extent.start == extent.end {
-      any section in all {
-        section.condition == :defective
-          and section.stretch.contains(extent)
-          and not is_above(grade, section.grade)
-      }
-    }
 }
 
 // Whether the sections that have some condition are just these parts.

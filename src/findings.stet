@@ -55,6 +55,11 @@ pub fn Defect.of(survey: Survey, observation: Observation) -> Defect {
   Defect { extent: observation.extent(), grade: survey.grade_of(observation) }
 }
 
+// With no list there are no grades, and no defect is above another.
+pub spec fn is_above(grade: Grade?, other: Grade?) -> Bool {
+  grade is some(ours) and other is some(theirs) and ours > theirs
+}
+
 // Whether two defects, measured from opposite ends of a pipe, are the same.
 pub spec fn Defect.faces(self, other: Defect, length: Distance) -> Bool {
   @grade == other.grade and @extent.faces(other.extent, length)

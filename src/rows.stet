@@ -3,12 +3,13 @@
 part proofs/rows
 
 import ./codes { Grade }
-import ./condition {
-  Section, are_in_sequence, are_mirrored, has_counterparts, is_found_in, is_shown, sections,
-  sections_of,
-}
+import ./condition { has_counterparts, is_found_in, sections, sections_of }
 import ./findings { Defect, Findings }
 import ./refusal { Refusal }
+import ./section {
+  Section, are_chained, are_in_sequence, are_mirrored, end_of, is_no_milder, is_shown,
+  leaves_no_gap, what_belongs_is_a_section,
+}
 import ./stretch { Distance, Measure, Stretch, are_separate, is_covered, is_inside_one, is_touched }
 import ./survey { Survey }
 
@@ -193,36 +194,4 @@ spec fn has_rows(linked: Findings, found: Findings, reach: Measure) -> Bool {
         if are_in_a_row(found, a, b, reach) { is_spanned(a, b, linked.defects) }
       }
     }
-}
-
-// Whether all that's defective on the other map is defective on this one, with as high a grade.
-spec fn is_no_milder(all: [Section], other: [Section]) -> Bool {
-  every section in other {
-    if section.condition == :defective { is_shown_as_bad(all, section.stretch, section.grade) }
-  }
-}
-
-spec fn is_shown_as_bad(all: [Section], part: Stretch, grade: Grade?) -> Bool {
-  every sliver: Int {
-    if part.covers(sliver) {
-      any section in all {
-        section.is_as_bad_as(grade) and section.stretch.covers(sliver)
-      }
-    }
-  }
-    and if part.start == part.end {
-      any section in all {
-        section.is_as_bad_as(grade) and section.stretch.contains(part)
-      }
-    }
-}
-
-// Whether the first section starts at the manhole, and each other one where the last ended.
-spec fn are_chained(all: [Section]) -> Bool {
-  (all.size == 0 or all[0].stretch.start == 0)
-    and every i in 1..all.size { all[i - 1].stretch.end == all[i].stretch.start }
-}
-
-spec fn end_of(all: [Section]) -> Distance {
-  if all.size == 0 { 0 } else { all[all.size - 1].stretch.end }
 }

@@ -2,10 +2,10 @@
 
 import ./arc { Arc }
 import ./codes { CodeList, parse_codes }
-import ./condition { Section }
 import ./observation { Mark, Observation }
 import ./problem { BadLog }
 import ./reading { parse, parse_with_codes }
+import ./section { Section }
 import ./stretch { Distance, Measure }
 import ./survey { Survey }
 import ./tolerance { Tolerance }

@@ -76,35 +76,6 @@ pub proof fn opposites_have_mirrored_sections(ours: Findings, theirs: Findings) 
   counterparts_line_up(our_map, their_map, ours.length)
 }
 
-// What `sections_of` claims of a section, in terms that read the same from either end.
-pub spec fn Section.belongs_to(self, found: Findings) -> Bool {
-  @stretch.end <= found.length
-    and @is_whole(found)
-    and every at in @stretch.start.units + 1..@stretch.end.units { @runs_past(found, at) }
-    and every sliver in @stretch.start.units..@stretch.end.units { @is_true_of(found, sliver) }
-    and if @stretch.start == @stretch.end {
-      @condition == :defective and @grade != 0 and @stands_out(found)
-    }
-}
-
-spec fn Section.is_true_of(self, found: Findings, sliver: Int) -> Bool {
-  match @condition {
-    :sound => @grade is none and found.has_seen(sliver) and not found.has_defect(sliver)
-    :unseen => @grade is none and not found.has_seen(sliver)
-    :defective => @grade != 0 and found.has_grade(@grade, sliver) and every each in found.defects {
-      not (is_above(each.grade, @grade) and each.extent.covers(sliver))
-    }
-  }
-}
-
-spec fn is_map_of(all: [Section], found: Findings) -> Bool {
-  every section in all { section.belongs_to(found) }
-    and every sliver in 0..found.length.units {
-      any section in all { section.stretch.covers(sliver) }
-    }
-    and every each in found.defects { is_on_the_map(all, each.extent, each.grade) }
-}
-
 pub proof fn sections_are_a_map(found: Findings) {
   claim is_map_of(sections_of(found), found)
 
@@ -121,32 +92,6 @@ pub proof fn sections_are_a_map(found: Findings) {
     prove is_shown(all, sliver, :sound)
       or is_shown(all, sliver, :defective)
       or is_shown(all, sliver, :unseen)
-  }
-}
-
-// It's the same as the section that has its first sliver, since neither can end inside the other.
-pub proof fn what_belongs_is_a_section(found: Findings, all: [Section], section: Section) {
-  require is_map_of(all, found), section.belongs_to(found), section.condition != :defective
-  claim all.has(section)
-
-  spec first = section.stretch.start.units
-  prove every other in all {
-    if other.stretch.covers(first) { other == section }
-  }
-}
-
-// Each spot of a defect is in a section that's at least as bad, if only at its end.
-proof fn spot_is_shown(found: Findings, all: [Section], defect: Defect, at: Int) {
-  require is_map_of(all, found), found.defects.has(defect), defect.extent.touches(at)
-  claim any section in all {
-    section.condition == :defective
-      and section.stretch.touches(at)
-      and not is_above(defect.grade, section.grade)
-  }
-
-  if defect.extent.start < defect.extent.end {
-    spec beside = min(at, defect.extent.end.units - 1)
-    prove defect.extent.covers(beside) and is_shown(all, beside, :defective)
   }
 }
 
