@@ -4,10 +4,10 @@ part proofs/condition
 
 import ./codes { Grade }
 import ./findings { Defect, Findings, has_defect, is_above }
-import ./grading { Graded, worst_parts }
+import ./grading { defective_sections }
 import ./section {
-  Condition, Section, are_in_sequence, are_mirrored, clear_of_what_is_shown, is_map_of,
-  is_on_the_map, is_shown, is_sound_around, lies_on_defects, spot_is_shown,
+  Condition, Section, are_apart, are_in_sequence, are_mirrored, clear_of_what_is_shown, is_map_of,
+  is_on_the_map, is_shown, is_sound_around, labeled, lies_on_defects, spot_is_shown,
 }
 import ./stretch { Distance, Stretch, are_in_order, is_covered, is_inside_one, is_touched }
 import ./survey { Survey }
@@ -129,52 +129,12 @@ pub proof fn reversing_mirrors_the_sections(survey: Survey) {
   opposites_have_mirrored_sections(Findings.of(survey), Findings.of(survey.reversed()))
 }
 
-// Returns just the defective sections, in any order.
-fn defective_sections(found: Findings) -> List<Section> {
-  claim every section in result {
-    section.condition == :defective and section.shows_the_worst(found)
-  }
-
-  claim every section in result { section.is_whole(found) }
-  claim every section in result {
-    any each in found.defects { section.stretch.end <= each.extent.end }
-  }
-
-  claim every j in 0..result.size {
-    every i in 0..j { result[i].stretch.is_apart_from(result[j].stretch) }
-  }
-
-  claim every each in found.defects { is_on_the_map(result, each.extent, each.grade) }
-
-  claim if not found.is_graded {
-    every each in found.defects {
-      any section in result { section.stretch.contains(each.extent) }
-    }
-  }
-
-  // With no list all defects are alike, so one pass joins them.
-  if not found.is_graded {
-    return labeled(stretch.union(found.defects.map(each => each.extent)), :defective)
-  }
-
-  graded = found.defects.map(each => Graded { extent: each.extent, grade: each.grade else never })
-  prove every i, each in found.defects {
-    graded[i].extent == each.extent and each.grade == graded[i].grade
-  }
-
-  worst_parts(graded)
-    .map(part => Section { stretch: part.extent, condition: :defective, grade: part.grade })
-}
-
 // Labels the other two kinds of stretch, and puts all three in order along the pipe.
 fn laid_out(unseen: [Stretch], defective: [Section], sound: [Stretch]) -> List<Section> {
   proved require are_in_order(unseen), are_in_order(sound)
   proved require every gap in unseen { gap.start < gap.end }
   proved require every gap in sound { gap.start < gap.end }
-  proved require every j in 0..defective.size {
-    every i in 0..j { defective[i].stretch.is_apart_from(defective[j].stretch) }
-  }
-
+  proved require are_apart(defective)
   proved require every section in defective {
     section.condition == :defective
       and section.stretch.is_clear_of_all(unseen)
@@ -192,16 +152,9 @@ fn laid_out(unseen: [Stretch], defective: [Section], sound: [Stretch]) -> List<S
   claim are_in_sequence(result)
 
   var all = labeled(unseen, :unseen) + defective + labeled(sound, :sound)
-  prove every j in 0..all.size {
-    every i in 0..j { all[i].stretch.is_apart_from(all[j].stretch) }
-  }
-
+  prove are_apart(all)
   all.sort_by(section => (section.stretch.start, section.stretch.end))
   all
-}
-
-fn labeled(parts: [Stretch], condition: Condition) -> List<Section> {
-  parts.map(part => Section { stretch: part, condition })
 }
 
 // Whether the sections that have some condition are just these parts.

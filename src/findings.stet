@@ -17,7 +17,7 @@ pub type Findings {
   claim are_separate(@seen)
   claim every stretch in @seen { stretch.end <= @length }
   claim every each in @defects { is_inside_one(@seen, each.extent) }
-  claim every each in @defects { each.grade != 0 and (each.grade is not none) == @is_graded }
+  claim every each in @defects { @is_possible(each.grade) }
 
 // Leaves out the survey's features, which its list grades 0.
 pub fn Findings.of(survey: Survey) -> Findings {
@@ -43,10 +43,33 @@ pub fn Findings.of(survey: Survey) -> Findings {
 
 pub fn Findings.add(edit self, more: [Defect]) {
   proved require every each in more { is_inside_one(@seen, each.extent) }
-  proved require every each in more { each.grade != 0 and (each.grade is not none) == @is_graded }
+  proved require every each in more { @is_possible(each.grade) }
   claim self == Findings { ..old self, defects: @defects } and @defects == old @defects + more
 
   @defects.extend(more)
+}
+
+const listed_grades: [Grade?] = [5, 4, 3, 2, 1]
+const no_grade: [Grade?] = [none]
+
+// Returns each grade that a defect here could have, worst first.
+pub fn Findings.possible_grades(self) -> [Grade?] {
+  claim every grade: Grade? { result.has(grade) == @is_possible(grade) }
+  claim every j in 0..result.size {
+    every i in 0..j { is_above(result[i], result[j]) }
+  }
+
+  if @is_graded { listed_grades } else { no_grade }
+}
+
+// Returns where the defects of one grade are.
+pub fn Findings.extents_of(self, grade: Grade?) -> List<Stretch> {
+  claim every each in @defects { each.grade != grade or result.has(each.extent) }
+  claim every extent in result {
+    any each in @defects { each.grade == grade and each.extent == extent }
+  }
+
+  @defects.filter_map(each => if each.grade == grade { each.extent } else { none })
 }
 
 pub fn Defect.of(survey: Survey, observation: Observation) -> Defect {
@@ -70,6 +93,11 @@ pub spec fn is_defect(survey: Survey, each: Observation) -> Bool { survey.grade_
 
 pub spec fn has_defect(survey: Survey, sliver: Int) -> Bool {
   any each in survey.observations { is_defect(survey, each) and each.extent().covers(sliver) }
+}
+
+// Whether a defect here could have this grade. It's from 1 to 5 with a list, and none without.
+pub spec fn Findings.is_possible(self, grade: Grade?) -> Bool {
+  grade != 0 and (grade is not none) == @is_graded
 }
 
 pub spec fn Findings.has_seen(self, sliver: Int) -> Bool { is_covered(@seen, sliver) }

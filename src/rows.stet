@@ -13,8 +13,6 @@ import ./section {
 import ./stretch { Distance, Measure, Stretch, are_separate, is_covered, is_inside_one, is_touched }
 import ./survey { Survey }
 
-const all_grades: [Grade?] = [none, 1, 2, 3, 4, 5]
-
 // Returns the sections as if a running defect joined each two of one grade that have at most
 // `reach` of pipe between them, all of it seen. So a defective section can be longer than its
 // defects, and a milder defect within a row takes the row's grade.
@@ -93,12 +91,15 @@ fn with_rows(take found: Findings, reach: Measure) -> Findings {
   claim has_rows(result, old found, reach)
   claim if reach == 0 { result == old found }
 
+  grades = found.possible_grades()
   var links = List<Defect>()
-  for at, grade in all_grades {
+  for at, grade in grades {
     invariant every link in links { is_link(found, link, reach) }
+
+    // The rows of the grades that are done have no gap left.
     invariant every a in found.defects {
       every b in found.defects {
-        if Int(a.grade else 0) < at and are_in_a_row(found, a, b, reach) {
+        if grades[..at].has(a.grade) and are_in_a_row(found, a, b, reach) {
           is_spanned(a, b, found.defects + links)
         }
       }
@@ -123,7 +124,7 @@ fn links_in(found: Findings, grade: Grade?, reach: Measure) -> List<Defect> {
     }
   }
 
-  parts = stretch.union(found.defects.filter(each => each.grade == grade).map(each => each.extent))
+  parts = stretch.union(found.extents_of(grade))
   prove are_joined_from(parts, found, grade)
 
   last = parts.last() else return []

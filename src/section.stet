@@ -11,6 +11,17 @@ pub type Condition = sound | defective | unseen
 // Only a defective section has a grade, and only if its survey has a list of codes.
 pub data Section { stretch: Stretch, condition: Condition, grade: Grade? = none }
 
+pub fn labeled(parts: [Stretch], condition: Condition) -> List<Section> {
+  parts.map(part => Section { stretch: part, condition })
+}
+
+// Whether no two sections overlap or are the same, in whatever order they come.
+pub spec fn are_apart(all: [Section]) -> Bool {
+  every j in 0..all.size {
+    every i in 0..j { all[i].stretch.is_apart_from(all[j].stretch) }
+  }
+}
+
 // Whether the sections are in order, with no overlap and none repeated.
 pub spec fn are_in_sequence(all: [Section]) -> Bool {
   every j in 0..all.size {
@@ -40,8 +51,7 @@ pub spec fn Section.is_as_bad_as(self, grade: Grade?) -> Bool {
 
 // Whether defects of the section's own grade cover all of it, and nothing worse is inside it.
 pub spec fn Section.shows_the_worst(self, found: Findings) -> Bool {
-  @grade != 0
-    and (@grade is none) == not found.is_graded
+  found.is_possible(@grade)
     and every each in found.defects {
       if is_above(each.grade, @grade) { each.extent.is_clear_of(@stretch) }
     }
