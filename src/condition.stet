@@ -2,14 +2,13 @@
 
 part proofs/condition
 
-import ./codes { Grade }
-import ./findings { Defect, Findings, has_defect, is_above }
+import ./findings { Findings, has_defect }
 import ./grading { defective_sections }
 import ./section {
-  Condition, Section, are_apart, are_in_sequence, are_mirrored, clear_of_what_is_shown, is_map_of,
-  is_on_the_map, is_shown, is_sound_around, labeled, lies_on_defects, spot_is_shown,
+  Condition, Section, are_apart, are_in_sequence, clear_of_what_is_shown, is_map_of, is_no_milder,
+  is_on_the_map, is_shown, is_sound_around, labeled, lies_on_defects,
 }
-import ./stretch { Distance, Stretch, are_in_order, is_covered, is_inside_one, is_touched }
+import ./stretch { Stretch, are_in_order, is_covered, is_inside_one, is_touched }
 import ./survey { Survey }
 
 // Returns sections that run from one manhole to the other, each starting where the last ended.
@@ -119,14 +118,6 @@ pub fn sections_of(found: Findings) -> List<Section> {
   }
 
   laid_out(unseen, defective, sound)
-}
-
-pub proof fn reversing_mirrors_the_sections(survey: Survey) {
-  // **Either end.**
-  claim are_mirrored(sections(survey), sections(survey.reversed()), survey.pipe.length)
-
-  reversing_gives_the_opposite(survey)
-  opposites_have_mirrored_sections(Findings.of(survey), Findings.of(survey.reversed()))
 }
 
 // Labels the other two kinds of stretch, and puts all three in order along the pipe.

@@ -7,6 +7,7 @@ import ./samples {
 }
 import ./tolerance { Tolerance }
 import ./writing { write }
+import ./codes
 
 fn outline(entries: Str) -> Text {
   sections(from_a(entries))
@@ -122,7 +123,7 @@ test "a combined survey is graded, and so is its log if that's read with the lis
 }
 
 // An observation of any grade, in a run of its own. Its code is G and that grade.
-data Drawn { from: Place, to: Place?, grade: Grade }
+data Drawn { from: Place, to: Place?, grade: codes.Grade }
 
 fn Drawn.span(self) -> (Place, Place) { (min(@from, @to else @from), max(@from, @to else @from)) }
 

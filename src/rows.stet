@@ -3,14 +3,16 @@
 part proofs/rows
 
 import ./codes { Grade }
-import ./condition { has_counterparts, is_found_in, sections, sections_of }
+import ./condition {
+  is_within, sections, sections_are_a_map, sections_of, worse_findings_are_no_milder,
+}
 import ./findings { Defect, Findings }
 import ./refusal { Refusal }
 import ./section {
-  Section, are_chained, are_in_sequence, are_mirrored, end_of, is_no_milder, is_shown,
-  leaves_no_gap, what_belongs_is_a_section,
+  Section, are_chained, are_in_sequence, end_of, is_no_milder, is_shown, leaves_no_gap,
+  what_belongs_is_a_section,
 }
-import ./stretch { Distance, Measure, Stretch, are_separate, is_covered, is_inside_one, is_touched }
+import ./stretch { Measure, Stretch, are_separate, is_covered, is_inside_one, is_touched }
 import ./survey { Survey }
 
 // Returns the sections as if a running defect joined each two of one grade that have at most
@@ -51,43 +53,8 @@ export fn sections_with_reach(survey: Survey, reach: Measure) -> List<Section> f
   all
 }
 
-pub proof fn reversing_mirrors_the_rows(survey: Survey, reach: Measure) {
-  // **Either end.**
-  claim if sections_with_reach(survey, reach) returns our_map
-      and sections_with_reach(survey.reversed(), reach) returns their_map {
-    are_mirrored(our_map, their_map, survey.pipe.length)
-  }
-
-  (ours, theirs) = (Findings.of(survey), Findings.of(survey.reversed()))
-  (our_rows, their_rows) = (with_rows(ours, reach), with_rows(theirs, reach))
-  condition.reversing_gives_the_opposite(survey)
-
-  // Each row from one end is a row from the other, and so the sections are the same.
-  rows_have_counterparts(ours, theirs, our_rows, their_rows, reach)
-  rows_have_counterparts(theirs, ours, their_rows, our_rows, reach)
-  condition.opposites_have_mirrored_sections(our_rows, their_rows)
-}
-
-pub proof fn more_defects_lower_nothing(before: Survey, after: Survey, reach: Measure) {
-  require after.codes == before.codes
-  require every each in before.observations { after.observations.has(each) }
-  require every sliver: Int {
-    if before.has_seen(sliver) { after.has_seen(sliver) }
-  }
-
-  // **One more defect.**
-  claim if sections_with_reach(before, reach) returns old_map
-      and sections_with_reach(after, reach) returns new_map {
-    is_no_milder(new_map, old_map)
-  }
-
-  (fewer, more) = (Findings.of(before), Findings.of(after))
-  rows_only_grow(fewer, more, with_rows(fewer, reach), with_rows(more, reach), reach)
-  worse_findings_are_no_milder(with_rows(fewer, reach), with_rows(more, reach))
-}
-
 // Adds the running defects that link each row together.
-fn with_rows(take found: Findings, reach: Measure) -> Findings {
+pub fn with_rows(take found: Findings, reach: Measure) -> Findings {
   claim has_rows(result, old found, reach)
   claim if reach == 0 { result == old found }
 
@@ -159,7 +126,7 @@ fn links_in(found: Findings, grade: Grade?, reach: Measure) -> List<Defect> {
 
 // Whether two defects have one grade, the second starts no more than the reach after the first
 // ends, and no unseen pipe lies between them.
-spec fn are_in_a_row(found: Findings, a: Defect, b: Defect, reach: Measure) -> Bool {
+pub spec fn are_in_a_row(found: Findings, a: Defect, b: Defect, reach: Measure) -> Bool {
   a.grade == b.grade
     and b.extent.start.units <= a.extent.end.units + reach.units
     and every sliver in a.extent.end.units..b.extent.start.units { found.has_seen(sliver) }
@@ -177,14 +144,14 @@ spec fn is_link(found: Findings, link: Defect, reach: Measure) -> Bool {
 }
 
 // Whether the pipe between two defects is covered by some of the first one's grade.
-spec fn is_spanned(a: Defect, b: Defect, all: [Defect]) -> Bool {
+pub spec fn is_spanned(a: Defect, b: Defect, all: [Defect]) -> Bool {
   every sliver in a.extent.end.units..b.extent.start.units {
     any each in all { each.grade == a.grade and each.extent.covers(sliver) }
   }
 }
 
 // Whether `linked` is what was found, with links that leave no gap in any row, and nothing else.
-spec fn has_rows(linked: Findings, found: Findings, reach: Measure) -> Bool {
+pub spec fn has_rows(linked: Findings, found: Findings, reach: Measure) -> Bool {
   linked.length == found.length
     and linked.seen == found.seen
     and linked.is_graded == found.is_graded

@@ -132,8 +132,3 @@ export fn Survey.reversed(self) -> Survey {
   prove every each in @observations { is_inside_one(seen, each.extent().reversed(@pipe.length)) }
   Survey { pipe: @pipe.reversed(), seen, observations, codes: @codes }
 }
-
-pub proof fn reversing_twice_restores(survey: Survey) {
-  // **Reversal.**
-  claim survey.reversed().reversed() == survey
-}

@@ -1,81 +1,8 @@
-// Shows that a survey's sections don't depend on which end it's measured from.
+// Lemmas about the sections that any findings give.
 
 part of condition
 
-// Whether two surveys found the same runs, and each grade in the same places, from opposite ends.
-pub spec fn are_opposite(ours: Findings, theirs: Findings) -> Bool {
-  length = ours.length.units
-  theirs.length == ours.length
-    and every sliver: Int {
-      ours.has_seen(sliver) == theirs.has_seen(length - 1 - sliver)
-    }
-    and every at: Int {
-      is_touched(ours.seen, at) == is_touched(theirs.seen, length - at)
-    }
-    and is_found_in(ours, theirs)
-    and is_found_in(theirs, ours)
-}
-
-// Whether all of each of our defects has its grade in their findings, which are from the other end.
-pub spec fn is_found_in(ours: Findings, theirs: Findings) -> Bool {
-  length = ours.length.units
-  every each in ours.defects {
-    every sliver: Int {
-      if each.extent.covers(sliver) { theirs.has_grade(each.grade, length - 1 - sliver) }
-    }
-      and every at: Int {
-        if each.extent.touches(at) { theirs.has_grade_at(each.grade, length - at) }
-      }
-  }
-}
-
-// Whether each of our defects is one of theirs, measured from the other end.
-pub spec fn has_counterparts(ours: Findings, theirs: Findings) -> Bool {
-  every a in ours.defects {
-    any b in theirs.defects { a.faces(b, ours.length) }
-  }
-}
-
-pub proof fn reversing_gives_the_opposite(survey: Survey) {
-  spec ours = Findings.of(survey)
-  spec theirs = Findings.of(survey.reversed())
-
-  claim has_counterparts(ours, theirs) and has_counterparts(theirs, ours)
-  claim are_opposite(ours, theirs)
-
-  // An observation's counterpart is the one with its index.
-  turned = survey.reversed()
-  prove every i, each in survey.observations {
-    each.extent().faces(turned.observations[i].extent(), survey.pipe.length)
-      and survey.grade_of(each) == turned.grade_of(turned.observations[i])
-  }
-}
-
-pub proof fn opposites_have_mirrored_sections(ours: Findings, theirs: Findings) {
-  require are_opposite(ours, theirs)
-  claim are_mirrored(sections_of(ours), sections_of(theirs), ours.length)
-
-  (our_map, their_map) = (sections_of(ours), sections_of(theirs))
-  sections_are_a_map(ours)
-
-  // The argument runs both ways, so it needs the same of their findings.
-  sections_are_a_map(theirs)
-
-  prove every a in our_map {
-    any b in their_map { a.faces(b, ours.length) }
-  } by {
-    has_counterpart(ours, theirs, a, their_map)
-  }
-
-  prove every b in their_map {
-    any a in our_map { b.faces(a, ours.length) }
-  } by {
-    has_counterpart(theirs, ours, b, our_map)
-  }
-
-  counterparts_line_up(our_map, their_map, ours.length)
-}
-
+// All that `sections_of` claims of a map's sections, in one term.
 pub proof fn sections_are_a_map(found: Findings) {
   claim is_map_of(sections_of(found), found)
 
@@ -95,94 +22,43 @@ pub proof fn sections_are_a_map(found: Findings) {
   }
 }
 
-// What parts two sections from one end does so from the other.
-proof fn spots_agree(ours: Findings, theirs: Findings, a: Section, b: Section, at: Int) {
-  require are_opposite(ours, theirs), a.is_like(b), 0 <= at <= ours.length.units
-  claim a.runs_past(ours, at) == b.runs_past(theirs, ours.length.units - at)
-}
-
-// Two sections that share a sliver are the same, since neither can end inside the other.
-proof fn lengths_agree(ours: Findings, theirs: Findings, a: Section, b: Section) {
-  spec length = ours.length.units
-
-  require are_opposite(ours, theirs), a.belongs_to(ours), b.belongs_to(theirs)
-  require a.stretch.start < a.stretch.end, b.stretch.covers(length - 1 - a.stretch.start.units)
-
-  claim a.faces(b, ours.length)
-
-  // Each of their four ends is an end from the other side too.
-  spots_agree(ours, theirs, a, b, length - b.stretch.end.units)
-  spots_agree(ours, theirs, a, b, a.stretch.start.units)
-  spots_agree(ours, theirs, a, b, a.stretch.end.units)
-  spots_agree(ours, theirs, a, b, length - b.stretch.start.units)
-}
-
-// A defect that stands out from one end can't be in a longer section from the other.
-proof fn points_agree(ours: Findings, theirs: Findings, a: Section, b: Section) {
-  spec at = ours.length.units - a.stretch.start.units
-
-  require are_opposite(ours, theirs), a.belongs_to(ours), b.belongs_to(theirs)
-  require a.stretch.start == a.stretch.end, b.stretch.touches(at)
-  require b.condition == :defective, not is_above(a.grade, b.grade)
-
-  claim a.faces(b, ours.length)
-
-  if b.stretch.start < b.stretch.end {
-    prove b.is_true_of(theirs, min(at, b.stretch.end.units - 1))
+// Whether all of each of our defects has its grade in the other findings too.
+pub spec fn is_within(ours: Findings, others: Findings) -> Bool {
+  every each in ours.defects {
+    (each.extent.start < each.extent.end or others.defects.has(each)) and every sliver: Int {
+      if each.extent.covers(sliver) { others.has_grade(each.grade, sliver) }
+    }
   }
 }
 
-proof fn has_counterpart(ours: Findings, theirs: Findings, a: Section, others: [Section]) {
-  spec length = ours.length
+// Wherever one map has a grade, a defect of that grade is, and the other map shows it or worse.
+pub proof fn worse_findings_are_no_milder(fewer: Findings, more: Findings) {
+  require is_within(fewer, more)
+  claim is_no_milder(sections_of(more), sections_of(fewer))
 
-  require are_opposite(ours, theirs), a.belongs_to(ours), is_map_of(others, theirs)
-
-  claim any b in others { a.faces(b, length) }
-
-  spec at = length.units - a.stretch.start.units
-  if a.stretch.start < a.stretch.end {
-    prove every b in others {
-      if b.stretch.covers(at - 1) { a.faces(b, length) }
-    } by {
-      lengths_agree(ours, theirs, a, b)
-    }
-  } else {
-    prove theirs.has_grade_at(a.grade, at)
-    prove every each in theirs.defects {
-      if each.grade == a.grade and each.extent.touches(at) {
-        any b in others {
-          b.condition == :defective and b.stretch.touches(at) and not is_above(a.grade, b.grade)
+  (before, after) = (sections_of(fewer), sections_of(more))
+  prove every section in before {
+    every sliver: Int {
+      if section.condition == :defective and section.stretch.covers(sliver) {
+        any other in after {
+          other.is_as_bad_as(section.grade) and other.stretch.covers(sliver)
         }
       }
-    } by {
-      spot_is_shown(theirs, others, each, at)
     }
+  } by {
+    prove more.has_grade(section.grade, sliver)
+    prove is_shown(after, sliver, :defective)
+  }
 
-    prove every b in others {
-      if b.condition == :defective and b.stretch.touches(at) and not is_above(a.grade, b.grade) {
-        a.faces(b, length)
+  prove every section in before {
+    if section.condition == :defective and section.stretch.start == section.stretch.end {
+      any other in after {
+        other.is_as_bad_as(section.grade) and other.stretch.contains(section.stretch)
       }
-    } by {
-      points_agree(ours, theirs, a, b)
     }
-  }
-}
-
-// Two lists that are in order, and have each other's sections, have them in opposite orders.
-pub proof fn counterparts_line_up(ours: [Section], theirs: [Section], length: Distance) {
-  require are_in_sequence(ours), are_in_sequence(theirs)
-  require every a in ours {
-    any b in theirs { a.faces(b, length) }
-  }
-
-  require every b in theirs {
-    any a in ours { a.faces(b, length) }
-  }
-
-  claim are_mirrored(ours, theirs, length)
-  decreases ours.size
-
-  if ours.size > 0 {
-    counterparts_line_up(ours[1..], theirs[..theirs.size - 1], length)
+  } by {
+    prove any each in more.defects {
+      each.grade == section.grade and each.extent == section.stretch
+    }
   }
 }

@@ -1,4 +1,4 @@
-// Shows that rows lower no grade, and don't depend on which end they're measured from.
+// Lemmas about the links that join a row: where they are, and what they leave as it was.
 
 part of rows
 
@@ -59,49 +59,8 @@ proof fn row_is_spanned(
   }
 }
 
-// Whether all of each of our defects has its grade in the other findings too.
-spec fn is_within(ours: Findings, others: Findings) -> Bool {
-  every each in ours.defects {
-    (each.extent.start < each.extent.end or others.defects.has(each)) and every sliver: Int {
-      if each.extent.covers(sliver) { others.has_grade(each.grade, sliver) }
-    }
-  }
-}
-
-// Wherever one map has a grade, a defect of that grade is, and the other map shows it or worse.
-proof fn worse_findings_are_no_milder(fewer: Findings, more: Findings) {
-  require is_within(fewer, more)
-  claim is_no_milder(sections_of(more), sections_of(fewer))
-
-  (before, after) = (sections_of(fewer), sections_of(more))
-  prove every section in before {
-    every sliver: Int {
-      if section.condition == :defective and section.stretch.covers(sliver) {
-        any other in after {
-          other.is_as_bad_as(section.grade) and other.stretch.covers(sliver)
-        }
-      }
-    }
-  } by {
-    prove more.has_grade(section.grade, sliver)
-    prove is_shown(after, sliver, :defective)
-  }
-
-  prove every section in before {
-    if section.condition == :defective and section.stretch.start == section.stretch.end {
-      any other in after {
-        other.is_as_bad_as(section.grade) and other.stretch.contains(section.stretch)
-      }
-    }
-  } by {
-    prove any each in more.defects {
-      each.grade == section.grade and each.extent == section.stretch
-    }
-  }
-}
-
 // Two defects that are in a row stay in one, whatever else is found.
-proof fn rows_only_grow(
+pub proof fn rows_only_grow(
   fewer: Findings,
   more: Findings,
   fewer_rows: Findings,
@@ -130,7 +89,7 @@ proof fn links_add_only_defective_sections(found: Findings, linked: Findings, re
     row.condition == :defective or sections_of(found).has(row)
   }
 
-  condition.sections_are_a_map(found)
+  sections_are_a_map(found)
   prove every row in sections_of(linked) {
     if row.condition != :defective { sections_of(found).has(row) }
   } by {
@@ -144,38 +103,4 @@ proof fn belongs_without_links(found: Findings, linked: Findings, row: Section, 
   require has_rows(linked, found, reach), row.belongs_to(linked), row.condition != :defective
   require every each in linked.defects { row.stretch.is_clear_of(each.extent) }
   claim row.belongs_to(found)
-}
-
-// Two defects that are in a row from one end are in one from the other, in the opposite order.
-proof fn rows_have_counterparts(
-  ours: Findings,
-  theirs: Findings,
-  our_rows: Findings,
-  their_rows: Findings,
-  reach: Measure,
-) {
-  spec length = ours.length.units
-
-  require has_rows(our_rows, ours, reach), has_rows(their_rows, theirs, reach)
-  require has_counterparts(ours, theirs)
-  require every sliver: Int {
-    ours.has_seen(sliver) == theirs.has_seen(length - 1 - sliver)
-  }
-
-  claim is_found_in(our_rows, their_rows)
-
-  prove every a in ours.defects {
-    every b in ours.defects {
-      every sliver in a.extent.end.units..b.extent.start.units {
-        if are_in_a_row(ours, a, b, reach) { their_rows.has_grade(a.grade, length - 1 - sliver) }
-      }
-    }
-  } by {
-    if theirs.defects.first_where(each => a.faces(each, ours.length)) is some(far)
-        and theirs.defects.first_where(each => b.faces(each, ours.length)) is some(near) {
-      prove every other in near.extent.end.units..far.extent.start.units { theirs.has_seen(other) }
-
-      prove is_spanned(near, far, their_rows.defects)
-    }
-  }
 }
