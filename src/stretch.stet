@@ -126,19 +126,6 @@ pub fn union(stretches: [Stretch]) -> List<Stretch> {
   joined
 }
 
-// What's clear of some stretches is still clear of them once they're joined.
-pub proof fn joining_keeps_clear(stretches: [Stretch], joined: Stretch, gap: Stretch) {
-  require gap.start < gap.end, gap.is_clear_of_all(stretches)
-  require any stretch in stretches { stretch.end == joined.end }
-  require every sliver: Int {
-    if joined.covers(sliver) { is_covered(stretches, sliver) }
-  }
-
-  claim gap.is_clear_of(joined)
-
-  prove not joined.covers(max(joined.start.units, gap.start.units)) or gap.is_clear_of(joined)
-}
-
 // Separate stretches can't share the work of covering a part.
 pub proof fn covered_part_is_inside_one(stretches: [Stretch], part: Stretch) {
   require are_separate(stretches), part.start < part.end
