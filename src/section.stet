@@ -45,6 +45,7 @@ pub spec fn is_shown(all: [Section], sliver: Int, condition: Condition) -> Bool 
   }
 }
 
+// Whether a section is defective, with this grade or a higher one.
 pub spec fn Section.is_as_bad_as(self, grade: Grade?) -> Bool {
   @condition == :defective and not is_above(grade, @grade)
 }
@@ -107,9 +108,7 @@ pub spec fn is_on_the_map(all: [Section], extent: Stretch, grade: Grade?) -> Boo
   }
     and if extent.start == extent.end {
       any section in all {
-        section.condition == :defective
-          and section.stretch.contains(extent)
-          and not is_above(grade, section.grade)
+        section.is_as_bad_as(grade) and section.stretch.contains(extent)
       }
     }
 }

@@ -1,7 +1,7 @@
 // Lemmas for the rule that a pipe's sections don't depend on which end it's measured from.
 
 import ../condition { sections_are_a_map, sections_of }
-import ../findings { Findings, is_above }
+import ../findings { Findings }
 import ../rows { are_in_a_row, has_rows, is_spanned }
 import ../section { Section, are_in_sequence, are_mirrored, is_map_of, spot_is_shown }
 import ../stretch { Distance, Measure, is_touched }
@@ -109,7 +109,7 @@ proof fn points_agree(ours: Findings, theirs: Findings, a: Section, b: Section) 
 
   require are_opposite(ours, theirs), a.belongs_to(ours), b.belongs_to(theirs)
   require a.stretch.start == a.stretch.end, b.stretch.touches(at)
-  require b.condition == :defective, not is_above(a.grade, b.grade)
+  require b.is_as_bad_as(a.grade)
 
   claim a.faces(b, ours.length)
 
@@ -136,18 +136,14 @@ proof fn has_counterpart(ours: Findings, theirs: Findings, a: Section, others: [
     prove theirs.has_grade_at(a.grade, at)
     prove every each in theirs.defects {
       if each.grade == a.grade and each.extent.touches(at) {
-        any b in others {
-          b.condition == :defective and b.stretch.touches(at) and not is_above(a.grade, b.grade)
-        }
+        any b in others { b.is_as_bad_as(a.grade) and b.stretch.touches(at) }
       }
     } by {
       spot_is_shown(theirs, others, each, at)
     }
 
     prove every b in others {
-      if b.condition == :defective and b.stretch.touches(at) and not is_above(a.grade, b.grade) {
-        a.faces(b, length)
-      }
+      if b.is_as_bad_as(a.grade) and b.stretch.touches(at) { a.faces(b, length) }
     } by {
       points_agree(ours, theirs, a, b)
     }

@@ -91,9 +91,7 @@ pub proof fn what_belongs_is_a_section(found: Findings, all: [Section], section:
 pub proof fn spot_is_shown(found: Findings, all: [Section], defect: Defect, at: Int) {
   require is_map_of(all, found), found.defects.has(defect), defect.extent.touches(at)
   claim any section in all {
-    section.condition == :defective
-      and section.stretch.touches(at)
-      and not is_above(defect.grade, section.grade)
+    section.is_as_bad_as(defect.grade) and section.stretch.touches(at)
   }
 
   if defect.extent.start < defect.extent.end {
