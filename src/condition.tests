@@ -2,12 +2,11 @@ import ./combining { combine, combine_with_length }
 import ./entry { distance_text }
 import ./reading { parse, parse_with_codes }
 import ./samples {
-  Place, Trip, codes_of, county_list, distance_at, entries_of, from_a, from_b, graded_from_a,
-  graded_from_b, outline_of, usual, was_passed,
+  Drawn, Place, Trip, codes_of, county_list, distance_at, drawn_list, entries_of, from_a, from_b,
+  graded_from_a, graded_from_b, outline_of, usual, was_passed,
 }
 import ./tolerance { Tolerance }
 import ./writing { write }
-import ./codes
 
 fn outline(entries: Str) -> Text {
   sections(from_a(entries))
@@ -122,24 +121,19 @@ test "a combined survey is graded, and so is its log if that's read with the lis
   expect sections(parse_with_codes(write(whole), codes_of(county_list))) == sections(whole)
 }
 
-// An observation of any grade, in a run of its own. Its code is G and that grade.
-data Drawn { from: Place, to: Place?, grade: codes.Grade }
-
-fn Drawn.span(self) -> (Place, Place) { (min(@from, @to else @from), max(@from, @to else @from)) }
-
 // Works out the sections a step at a time, from the rules' own words.
-fn slow_sections(drawn: [Drawn], runs: [(Place, Place)]) -> List<Section> {
+fn slow_sections(drawn: [Drawn<5>], runs: [(Place, Place)]) -> List<Section> {
   var due = List<Section>()
   for place in 0..=8 {
-    here = drawn.filter(each => each.grade > 0 and each.span().0 <= place <= each.span().1)
-    longer = here.filter(each => each.span().0 < each.span().1)
+    here = drawn.filter(each => each.grade > 0 and each.start() <= place <= each.end())
+    longer = here.filter(each => each.start() < each.end())
     spot = Stretch { start: distance_at(place), end: distance_at(place) }
     if here.map(each => each.grade).max() is some(top) and longer.all(each => each.grade < top) {
       due.push(Section { stretch: spot, condition: :defective, grade: top })
     }
 
     if place == 8 { break }
-    grade = here.filter(each => place < each.span().1).map(each => each.grade).max()
+    grade = here.filter(each => place < each.end()).map(each => each.grade).max()
     is_seen = runs.any(run => run.0 <= place < run.1)
     condition: Condition = if grade is not none {
       :defective
@@ -168,23 +162,16 @@ fn slow_sections(drawn: [Drawn], runs: [(Place, Place)]) -> List<Section> {
   due
 }
 
-test "the sections match a slow model's" (drawn: List<Drawn>, is_all_seen: Bool) {
-  var entries = List<Text>(), runs = drawn.map(each => each.span())
-  for each in drawn {
-    (start, end) = (distance_at(each.span().0), distance_at(each.span().1))
-    entries.push(
-      "{start} START | {start} G{each.grade} {if each.to is none { "" } else { "S1" }} | {end} STOP"
-    )
-  }
-
+test "the sections match a slow model's" (drawn: List<Drawn<5>>, is_all_seen: Bool) {
+  var entries = drawn.map(each => each.entries())
+  var runs = drawn.map(each => (each.start(), each.end()))
   if is_all_seen {
     entries.push("0 START | 20 STOP")
     runs.push((0, 8))
   }
 
   log = entries.join(" | ")
-  expect sections(graded_from_a(log, "G0 0 | G1 1 | G2 2 | G3 3 | G4 4 | G5 5"))
-    == slow_sections(drawn, runs)
+  expect sections(graded_from_a(log, drawn_list)) == slow_sections(drawn, runs)
 
   // With no list, all are defects alike.
   alike = slow_sections(drawn.map(each => Drawn { ..each, grade: 1 }), runs)

@@ -1,6 +1,7 @@
 import ./combining { combine }
 import ./samples {
-  Place, distance_at, from_a, graded_from_a, graded_from_b, outline_of, usual, written_entries,
+  Drawn, Place, distance_at, drawn_list, from_a, graded_from_a, graded_from_b, outline_of, usual,
+  written_entries,
 }
 import ./stretch { Distance }
 
@@ -88,12 +89,8 @@ test "a row crosses from one run to another that meets it" {
     == "sound to 8, 1 to 10, sound to 20"
 }
 
-// An observation in a run of its own. There are few grades, so that neighbors often share one.
-data Drawn { from: Place, to: Place?, grade: Grade } where grade <= 2
-data Drawing { found: List<Drawn>, blind_step: Place?, has_list: Bool }
-
-fn Drawn.start(self) -> Place { min(@from, @to else @from) }
-fn Drawn.end(self) -> Place { max(@from, @to else @from) }
+// There are few grades, so that neighbors often share one.
+data Drawing { found: List<Drawn<2>>, blind_step: Place?, has_list: Bool }
 
 // A reach of some steps between places, give or take a thousandth.
 data Reach { steps: Place, nudge: Int } where -1 <= nudge <= 1
@@ -102,17 +99,13 @@ fn Reach.distance(self) -> Distance { (distance_at(@steps) + Measure.units(@nudg
 
 // Besides the observations' own runs, a camera passes all of the pipe but its blind step.
 fn Drawing.survey(self) -> Survey {
-  var entries = @found.map(each => {
-    (start, end) = (distance_at(each.start()), distance_at(each.end()))
-    "{start} START | {start} G{each.grade} {if each.to is none { "" } else { "S1" }} | {end} STOP"
-  })
-
+  var entries = @found.map(each => each.entries())
   blind = @blind_step else 8
   entries.push("0 START | {distance_at(blind)} STOP")
   if blind < 8 { entries.push("{distance_at(blind + 1)} START | 20 STOP") }
 
   log = entries.join(" | ")
-  if @has_list { graded_from_a(log, "G0 0 | G1 1 | G2 2") } else { from_a(log) }
+  if @has_list { graded_from_a(log, drawn_list) } else { from_a(log) }
 }
 
 // Logs a running defect between each two that are in a row, from the rules' own words.
@@ -184,7 +177,7 @@ fn grade_at(all: [Section], at: Distance) -> Int {
     else panic("the sections cover the pipe")
 }
 
-test "one more defect lowers no grade" (drawing: Drawing, extra: Drawn, reach: Reach) {
+test "one more defect lowers no grade" (drawing: Drawing, extra: Drawn<2>, reach: Reach) {
   more = Drawing { ..drawing, found: drawing.found + [extra] }
   before = sections_with_reach(drawing.survey(), reach.distance())
   after = sections_with_reach(more.survey(), reach.distance())

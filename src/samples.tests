@@ -1,7 +1,7 @@
 // Logs for the other tests.
 
 import ./arc { Arc }
-import ./codes { CodeList, parse_codes }
+import ./codes { CodeList, Grade, parse_codes }
 import ./observation { Mark, Observation }
 import ./problem { BadLog }
 import ./reading { parse, parse_with_codes }
@@ -132,6 +132,20 @@ fn mark_for(reading: Reading, clock: Arc?) -> Mark {
 // Whether a camera went from one place to the next, judged without the library.
 pub fn was_passed(trips: [Trip], place: Int) -> Bool {
   trips.any(trip => trip.span().0 <= place < trip.span().1)
+}
+
+// An observation in a run of its own. Its code is G and then its grade, which is at most `worst`.
+pub data Drawn<worst> { from: Place, to: Place?, grade: Grade } where grade <= worst
+
+pub const drawn_list: Str = "G0 0 | G1 1 | G2 2 | G3 3 | G4 4 | G5 5"
+
+pub fn Drawn.start(self) -> Place { min(@from, @to else @from) }
+pub fn Drawn.end(self) -> Place { max(@from, @to else @from) }
+
+// Returns the entries of its run. A running defect is left open, and so ends at the STOP.
+pub fn Drawn.entries(self) -> Text {
+  (start, end) = (distance_at(@start()), distance_at(@end()))
+  "{start} START | {start} G{@grade} {if @to is none { "" } else { "S1" }} | {end} STOP"
 }
 
 // Returns the entries that are written for a survey, in the form that `from_a` takes.
