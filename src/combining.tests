@@ -1,8 +1,8 @@
 import ./condition { sections }
 import ./reading { parse }
 import ./samples {
-  Place, Trip, county_list, distance_at, entries_of, from_a, from_b, graded_from_a, graded_from_b,
-  log_between, usual, written_entries,
+  Place, Trip, county_list, distance_at, entries_of, example_list, from_a, from_b, graded_from_a,
+  graded_from_b, log_between, usual, written_entries,
 }
 import ./writing { write }
 
@@ -71,9 +71,8 @@ test "a merged observation has the wider clock position, whichever crew gave it"
 }
 
 test "the wider clock position is turned around, and a tie goes to the first crew" {
-  list = "RF 1 | DS 1 | CL 2 | FC 3 | OB 5 | TF 0"
-  first = graded_from_a("0 START | 5 FC 03 | 9 OB 04-08 | 12 RF 03 | 20 STOP", list)
-  second = graded_from_b("0 START | 8 RF 08 | 11 OB 03-07 | 14.9 FC 08-10 | 20 STOP", list)
+  first = graded_from_a("0 START | 5 FC 03 | 9 OB 04-08 | 12 RF 03 | 20 STOP", example_list)
+  second = graded_from_b("0 START | 8 RF 08 | 11 OB 03-07 | 14.9 FC 08-10 | 20 STOP", example_list)
   expect written_entries(either_way(first, second).survey)
     == "0.0 START | 5.0 FC 02-04 | 9.0 OB 04-08 | 12.0 RF 03 | 20.0 STOP"
 }

@@ -1,5 +1,4 @@
 import ./combining { combine, combine_with_length }
-import ./entry { distance_text }
 import ./reading { parse, parse_with_codes }
 import ./samples {
   Drawn, Place, Trip, codes_of, county_list, distance_at, drawn_list, entries_of, from_a, from_b,
@@ -8,32 +7,29 @@ import ./samples {
 import ./tolerance { Tolerance }
 import ./writing { write }
 
-fn outline(entries: Str) -> Text {
-  sections(from_a(entries))
-    .map(each => "{each.condition.name} to {distance_text(each.stretch.end)}")
-    .join(", ")
-}
+fn ungraded_map(entries: Str) -> Text { outline_of(sections(from_a(entries))) }
+fn graded_map(entries: Str) -> Text { outline_of(sections(graded_from_a(entries))) }
 
-test outline {
-  ""                          => "unseen to 20.0"
-  "0 START | 20 STOP"         => "sound to 20.0"
-  "1 START | 8 STOP"          => "unseen to 1.0, sound to 8.0, unseen to 20.0"
-  "0 START | 5 RF | 20 STOP"  => "sound to 5.0, defective to 5.0, sound to 20.0"
-  "5 START | 5 OB | 5 STOP"   => "unseen to 5.0, defective to 5.0, unseen to 20.0"
-  "0 START | 20 RF | 20 STOP" => "sound to 20.0, defective to 20.0"
-  "0 START | 0 OB | 0 STOP"   => "defective to 0.0, unseen to 20.0"
+test ungraded_map {
+  ""                          => "unseen to 20"
+  "0 START | 20 STOP"         => "sound to 20"
+  "1 START | 8 STOP"          => "unseen to 1, sound to 8, unseen to 20"
+  "0 START | 5 RF | 20 STOP"  => "sound to 5, defective to 5, sound to 20"
+  "5 START | 5 OB | 5 STOP"   => "unseen to 5, defective to 5, unseen to 20"
+  "0 START | 20 RF | 20 STOP" => "sound to 20, defective to 20"
+  "0 START | 0 OB | 0 STOP"   => "defective to 0, unseen to 20"
 }
 
 test "defects that overlap share a section" {
-  expect outline("0 START | 2 CL S1 | 3 RF | 4 DS S2 | 5 CL F1 | 8 DS F2 | 8 STOP")
-    == "sound to 2.0, defective to 8.0, unseen to 20.0"
+  expect ungraded_map("0 START | 2 CL S1 | 3 RF | 4 DS S2 | 5 CL F1 | 8 DS F2 | 8 STOP")
+    == "sound to 2, defective to 8, unseen to 20"
 }
 
 test "pipe isn't sound from an open defect's S to the STOP" {
-  expect outline("0 START | 6 DS S1 05-07 ; silt | 9 OB | 9 STOP")
-    == "sound to 6.0, defective to 9.0, unseen to 20.0"
-  expect outline("0 START | 6 DS S1 | 9 STOP | 0 START | 20 STOP")
-    == "sound to 6.0, defective to 9.0, sound to 20.0"
+  expect ungraded_map("0 START | 6 DS S1 05-07 ; silt | 9 OB | 9 STOP")
+    == "sound to 6, defective to 9, unseen to 20"
+  expect ungraded_map("0 START | 6 DS S1 | 9 STOP | 0 START | 20 STOP")
+    == "sound to 6, defective to 9, sound to 20"
 }
 
 test "the sections join up, and no defect is inside a sound one" (trips: List<Trip>) {
@@ -77,25 +73,21 @@ test "a written log that's cut short shows nothing more as sound" (trips: List<T
   }
 }
 
-fn graded_outline(surveyed: Survey) -> Text { outline_of(sections(surveyed)) }
-
 test "features aren't on the map, and with no list nothing has a grade" {
   entries = "0 START | 4 TF 02 | 5 WL S1 | 8 CL 12 | 15 STOP"
-  expect graded_outline(graded_from_a(entries)) == "sound to 8, 2 to 8, sound to 15, unseen to 20"
-  expect graded_outline(from_a(entries))
+  expect graded_map(entries) == "sound to 8, 2 to 8, sound to 15, unseen to 20"
+  expect ungraded_map(entries)
     == "sound to 4, defective to 4, sound to 5, defective to 15, unseen to 20"
 }
 
 test "a section ends where the highest grade changes" {
   entries = "0 START | 2 DS S1 | 4 FC S2 | 5 CL | 6 FC F2 | 6 FC | 8 OB | 8 CL | 10 DS F1 | "
     + "10 DS S1 | 12 DS F1 | 12 CL | 20 STOP"
-  expect graded_outline(graded_from_a(entries))
+  expect graded_map(entries)
     == "sound to 2, 1 to 4, 3 to 6, 1 to 8, 5 to 8, 1 to 12, 2 to 12, sound to 20"
 }
 
-fn graded(entries: Str) -> Text { graded_outline(graded_from_a(entries)) }
-
-test graded {
+test graded_map {
   "0 START | 0 DS S1 | 0 OB | 20 CL | 20 STOP"             => "5 to 0, 1 to 20, 2 to 20"
   "0 START | 0 DS S1 | 5 OB S2 | 5 OB F2 | 20 STOP"        => "1 to 5, 5 to 5, 1 to 20"
   "0 START | 0 FC S1 | 5 FC F1 | 5 CL | 5 DS S1 | 20 STOP" => "3 to 5, 1 to 20"
@@ -108,7 +100,7 @@ test "bends that both crews saw leave the pipe sound" {
   first = graded_from_a("0 START | 8 LL | 10 LL | 12 STOP")
   second = graded_from_b("0 START | 10.1 LR | 12 LL | 14 STOP")
   whole = combine(first, second, usual).survey
-  expect graded_outline(whole) == "sound to 20"
+  expect outline_of(sections(whole)) == "sound to 20"
 }
 
 test "a combined survey is graded, and so is its log if that's read with the list" {
@@ -116,7 +108,7 @@ test "a combined survey is graded, and so is its log if that's read with the lis
   second = graded_from_b("0 START | 0 TF | 3 JU | 5 WL S1 | 8 STOP")
   whole = combine_with_length(first, second, usual, 20.4).survey
   expect whole.observations.any(each => each.code == "JD" and each.start.distance == 17.4)
-  expect graded_outline(whole)
+  expect outline_of(sections(whole))
     == "sound to 6, 1 to 9, 5 to 9, unseen to 12.4, sound to 17.4, 4 to 17.4, sound to 20.4"
   expect sections(parse_with_codes(write(whole), codes_of(county_list))) == sections(whole)
 }

@@ -1,91 +1,95 @@
 import ./combining { combine }
 import ./samples {
-  Drawn, Place, distance_at, drawn_list, from_a, graded_from_a, graded_from_b, outline_of, usual,
-  written_entries,
+  Drawn, Place, distance_at, drawn_list, example_list, from_a, graded_from_a, graded_from_b,
+  outline_of, usual, written_entries,
 }
 import ./stretch { Distance }
 
-const list: Str = "RF 1 | DS 1 | CL 2 | FC 3 | OB 5 | TF 0"
 const rooted: Str = "0 START | 3 RF | 4 RF | 5 RF | 6.5 RF | 20 STOP"
 
-fn outline(surveyed: Survey, reach: Measure) -> Text {
+fn rows_of(surveyed: Survey, reach: Measure) -> Text {
   outline_of(sections_with_reach(surveyed, reach))
 }
 
-fn graded(entries: Str, reach: Measure) -> Text { outline(graded_from_a(entries, list), reach) }
+fn graded_rows(entries: Str, reach: Measure) -> Text {
+  rows_of(graded_from_a(entries, example_list), reach)
+}
 
 test "like defects join if they're within the reach, so a row can be longer than it" {
-  expect graded(rooted, 1) == "sound to 3, 1 to 5, sound to 6.5, 1 to 6.5, sound to 20"
-  expect graded(rooted, 1.5) == "sound to 3, 1 to 6.5, sound to 20"
+  expect graded_rows(rooted, 1) == "sound to 3, 1 to 5, sound to 6.5, 1 to 6.5, sound to 20"
+  expect graded_rows(rooted, 1.5) == "sound to 3, 1 to 6.5, sound to 20"
 
-  surveyed = graded_from_a(rooted, list)
+  surveyed = graded_from_a(rooted, example_list)
   expect sections(surveyed).size == 9
   expect sections_with_reach(surveyed, each(0.999, 0)) == sections(surveyed)
 }
 
 test "neither a feature nor another grade splits a row" {
   entries = "0 START | 2 DS S1 | 6 DS F1 | 6.4 TF | 7 RF | 8 CL | 9 RF | 20 STOP"
-  expect graded(entries, 2) == "sound to 2, 1 to 8, 2 to 8, 1 to 9, sound to 20"
-  expect outline(from_a(entries), 2) == "sound to 2, defective to 9, sound to 20"
+  expect graded_rows(entries, 2) == "sound to 2, 1 to 8, 2 to 8, 1 to 9, sound to 20"
+  expect rows_of(from_a(entries), 2) == "sound to 2, defective to 9, sound to 20"
 }
 
 test "a row runs over a milder running defect" {
-  expect graded("0 START | 2 DS S1 | 4 CL | 5 CL | 6 DS F1 | 6 CL | 7 CL | 20 STOP", 1)
+  expect graded_rows("0 START | 2 DS S1 | 4 CL | 5 CL | 6 DS F1 | 6 CL | 7 CL | 20 STOP", 1)
     == "sound to 2, 1 to 4, 2 to 7, sound to 20"
 }
 
 test "a milder defect between two takes their row's grade" {
-  surveyed = graded_from_a("0 START | 3 FC | 4 RF | 5 FC | 20 STOP", list)
-  expect outline(surveyed, 2) == "sound to 3, 3 to 5, sound to 20"
-  expect outline(surveyed.reversed(), 2) == "sound to 15, 3 to 17, sound to 20"
+  surveyed = graded_from_a("0 START | 3 FC | 4 RF | 5 FC | 20 STOP", example_list)
+  expect rows_of(surveyed, 2) == "sound to 3, 3 to 5, sound to 20"
+  expect rows_of(surveyed.reversed(), 2) == "sound to 15, 3 to 17, sound to 20"
   expect sections(surveyed).size == 7 and sections_with_reach(surveyed, 1.999) == sections(surveyed)
 }
 
 test "a worse defect shows within a row, and so does a worse row" {
-  expect graded("0 START | 3 RF | 4 RF | 4 CL | 5 RF | 20 STOP", 1)
+  expect graded_rows("0 START | 3 RF | 4 RF | 4 CL | 5 RF | 20 STOP", 1)
     == "sound to 3, 1 to 4, 2 to 4, 1 to 5, sound to 20"
-  expect graded("0 START | 2 RF | 3 CL | 4 RF | 5 CL | 6 RF | 20 STOP", 2)
+  expect graded_rows("0 START | 2 RF | 3 CL | 4 RF | 5 CL | 6 RF | 20 STOP", 2)
     == "sound to 2, 1 to 3, 2 to 5, 1 to 6, sound to 20"
 }
 
 test "a row doesn't grow toward a manhole" {
   entries = "0 START | 0.5 RF | 19.5 RF | 20 STOP"
-  expect graded(entries, 1) == "sound to 0.5, 1 to 0.5, sound to 19.5, 1 to 19.5, sound to 20"
-  expect graded(entries, each(1000, Measure.units(Int.max_value())))
+  expect graded_rows(entries, 1) == "sound to 0.5, 1 to 0.5, sound to 19.5, 1 to 19.5, sound to 20"
+  expect graded_rows(entries, each(1000, Measure.units(Int.max_value())))
     == "sound to 0.5, 1 to 19.5, sound to 20"
 }
 
 test "a row may be of both crews' defects, which stay in the log" {
-  first = graded_from_a("0 START | 8 RF | 9 RF | 10 STOP", list)
-  second = graded_from_b("0 START | 9 RF | 10 RF | 10.5 STOP", list)
+  first = graded_from_a("0 START | 8 RF | 9 RF | 10 STOP", example_list)
+  second = graded_from_b("0 START | 9 RF | 10 RF | 10.5 STOP", example_list)
   whole = combine(first, second, usual).survey
-  expect outline(whole, 1) == "sound to 8, 1 to 11, sound to 20"
+  expect rows_of(whole, 1) == "sound to 8, 1 to 11, sound to 20"
   expect written_entries(whole) == "0.0 START | 8.0 RF | 9.0 RF | 10.0 RF | 11.0 RF | 20.0 STOP"
 }
 
 test "a reversed survey has the same row" {
-  surveyed = graded_from_a("0 START | 3 RF | 4 RF | 12 STOP", list)
-  expect outline(surveyed, 1) == "sound to 3, 1 to 4, sound to 12, unseen to 20"
-  expect outline(surveyed.reversed(), 1) == "unseen to 8, sound to 16, 1 to 17, sound to 20"
+  surveyed = graded_from_a("0 START | 3 RF | 4 RF | 12 STOP", example_list)
+  expect rows_of(surveyed, 1) == "sound to 3, 1 to 4, sound to 12, unseen to 20"
+  expect rows_of(surveyed.reversed(), 1) == "unseen to 8, sound to 16, 1 to 17, sound to 20"
 }
 
 test "a negative reach is refused" {
   reach = Measure.units(each(-1, Int.min_value()))
-  expect sections_with_reach(graded_from_a(rooted, list), reach) fails :negative_reach
+  expect sections_with_reach(graded_from_a(rooted, example_list), reach) fails :negative_reach
 }
 
 test "nothing joins across unseen pipe" {
-  expect graded("0 START | 8 RF | 9 RF | 9 STOP | 9.001 START | 9.001 RF | 10 RF | 20 STOP", 1)
+  expect graded_rows("0 START | 8 RF | 9 RF | 9 STOP | 9.001 START | 9.001 RF | 10 RF | 20 STOP", 1)
     == "sound to 8, 1 to 9, unseen to 9.001, 1 to 10, sound to 20"
-  expect graded("0 START | 8 RF | 9 STOP | 10 START | 11 RF | 20 STOP", 1000)
+  expect graded_rows("0 START | 8 RF | 9 STOP | 10 START | 11 RF | 20 STOP", 1000)
     == "sound to 8, 1 to 8, sound to 9, unseen to 10, sound to 11, 1 to 11, sound to 20"
-  expect graded("0 START | 7 FC | 8 RF | 9 RF | 9.8 STOP | 10 START | 10 RF | 11 FC | 20 STOP", 5)
+  expect graded_rows(
+    "0 START | 7 FC | 8 RF | 9 RF | 9.8 STOP | 10 START | 10 RF | 11 FC | 20 STOP",
+    5,
+  )
     == "sound to 7, 3 to 7, sound to 8, 1 to 9, sound to 9.8, unseen to 10, "
       + "1 to 10, sound to 11, 3 to 11, sound to 20"
 }
 
 test "a row crosses from one run to another that meets it" {
-  expect graded("0 START | 8 RF | 9 STOP | 9 START | 10 RF | 20 STOP", 2)
+  expect graded_rows("0 START | 8 RF | 9 STOP | 9 START | 10 RF | 20 STOP", 2)
     == "sound to 8, 1 to 10, sound to 20"
 }
 
