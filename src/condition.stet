@@ -86,10 +86,10 @@ pub fn sections_of(found: Findings) -> List<Section> {
   claim every section in result { section.stretch.end <= found.length }
   claim are_in_sequence(result)
 
-  unseen = stretch.gaps(found.seen, found.length)
+  unseen = stretch.gaps(found.seen, 0, found.length)
   defective = defective_sections(found)
   not_sound = stretch.union(unseen + defective.map(section => section.stretch))
-  sound = stretch.gaps(not_sound, found.length)
+  sound = stretch.gaps(not_sound, 0, found.length)
 
   prove every section in defective {
     every gap in unseen { section.stretch.is_clear_of(gap) }

@@ -95,7 +95,7 @@ fn links_in(found: Findings, grade: Grade?, reach: Measure) -> List<Defect> {
   prove are_joined_from(parts, found, grade)
 
   last = parts.last() else return []
-  gaps = stretch.gaps(parts, last.end, parts[0].start)
+  gaps = stretch.gaps(parts, parts[0].start, last.end)
   links = gaps
     .filter(gap => gap.end - gap.start <= reach and stretch.enclosing(found.seen, gap) is not none)
     .map(extent => Defect { extent, grade })

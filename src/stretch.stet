@@ -138,7 +138,7 @@ pub proof fn covered_part_is_inside_one(stretches: [Stretch], part: Stretch) {
 }
 
 // Returns the parts of a pipe, from `start` to `end`, that the stretches leave out, in order.
-pub fn gaps(stretches: [Stretch], end: Distance, start: Distance = 0) -> List<Stretch> {
+pub fn gaps(stretches: [Stretch], start: Distance, end: Distance) -> List<Stretch> {
   proved require are_separate(stretches)
   proved require every stretch in stretches { start <= stretch.start and stretch.end <= end }
   claim every gap in result { start <= gap.start < gap.end <= end }
@@ -207,7 +207,7 @@ pub fn cut_out(stretches: [Stretch], holes: [Stretch]) -> List<Stretch> {
     if inside.is_empty() {
       left.push(stretch)
     } else {
-      left.append(gaps(inside, stretch.end, stretch.start))
+      left.append(gaps(inside, stretch.start, stretch.end))
     }
   }
 

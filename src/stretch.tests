@@ -7,14 +7,14 @@ test "stretches that overlap, nest or touch are joined, in whatever order they c
 
 test "a gap of one thousandth is kept" {
   seen = union([between(5.001, 9), between(0, 5)])
-  expect gaps(seen, 9) == [between(5, 5.001)]
+  expect gaps(seen, 0, 9) == [between(5, 5.001)]
 }
 
 test "there can be a gap at either end of the pipe, or all along it" {
-  expect gaps([between(1, 8)], 9) == [between(0, 1), between(8, 9)]
-  expect gaps([between(0, 0)], 9) == [between(0, 9)]
-  expect gaps([], 9) == [between(0, 9)]
-  expect gaps([between(0, 9)], 9).is_empty()
+  expect gaps([between(1, 8)], 0, 9) == [between(0, 1), between(8, 9)]
+  expect gaps([between(0, 0)], 0, 9) == [between(0, 9)]
+  expect gaps([], 0, 9) == [between(0, 9)]
+  expect gaps([between(0, 9)], 0, 9).is_empty()
 }
 
 test "a hole shortens, splits or removes its stretch, even if either has no length" {

@@ -105,7 +105,7 @@ export fn Survey.unseen(self) -> List<Stretch> {
       and (gap.end == @pipe.length or is_touched(@seen, gap.end.units))
   }
 
-  stretch.gaps(@seen, @pipe.length)
+  stretch.gaps(@seen, 0, @pipe.length)
 }
 
 // Returns the survey as if it had been made from the other manhole. Each observation keeps its
