@@ -37,8 +37,11 @@ export fn sections_with_reach(survey: Survey, reach: Measure) -> List<Section> f
     }
   }
 
+  // Each sound or unseen section is one that there is with no reach.
   claim if succeeds {
-    every row in result { row.condition == :defective or sections(survey).has(row) }
+    every section in result {
+      section.condition == :defective or sections(survey).has(section)
+    }
   }
 
   // **Grades.** A reach lowers none.

@@ -85,22 +85,29 @@ pub proof fn rows_only_grow(
 // A link starts and ends at defects, so it takes all of a sound section or none of it.
 proof fn links_add_only_defective_sections(found: Findings, linked: Findings, reach: Measure) {
   require has_rows(linked, found, reach)
-  claim every row in sections_of(linked) {
-    row.condition == :defective or sections_of(found).has(row)
+  claim every section in sections_of(linked) {
+    section.condition == :defective or sections_of(found).has(section)
   }
 
   sections_are_a_map(found)
-  prove every row in sections_of(linked) {
-    if row.condition != :defective { sections_of(found).has(row) }
+  prove every section in sections_of(linked) {
+    if section.condition != :defective { sections_of(found).has(section) }
   } by {
-    belongs_without_links(found, linked, row, reach)
-    what_belongs_is_a_section(found, sections_of(found), row)
+    belongs_without_links(found, linked, section, reach)
+    what_belongs_is_a_section(found, sections_of(found), section)
   }
 }
 
 // A sound or unseen section that ends at a link ends at one of the link's two defects too.
-proof fn belongs_without_links(found: Findings, linked: Findings, row: Section, reach: Measure) {
-  require has_rows(linked, found, reach), row.belongs_to(linked), row.condition != :defective
-  require every each in linked.defects { row.stretch.is_clear_of(each.extent) }
-  claim row.belongs_to(found)
+proof fn belongs_without_links(
+  found: Findings,
+  linked: Findings,
+  section: Section,
+  reach: Measure,
+) {
+  require has_rows(linked, found, reach),
+    section.belongs_to(linked),
+    section.condition != :defective
+  require every each in linked.defects { section.stretch.is_clear_of(each.extent) }
+  claim section.belongs_to(found)
 }
