@@ -254,10 +254,7 @@ fn Pool.closest_to(self, target: Observation, seen: [Stretch], limit: Tolerance)
   var best: (Difference, Size)? = none
   for at, index in @by_code_and_start[skipped..] {
     invariant if best is some((difference, chosen)) {
-      @offers(chosen, target, seen, limit)
-        and 0 <= difference.hours <= 6
-        and 7 * difference.distance.units + difference.hours
-          == separation(target, @observations[chosen])
+      @offers(chosen, target, seen, limit) and difference.is_between(target, @observations[chosen])
     }
 
     invariant every k in 0..skipped + at {

@@ -25,8 +25,11 @@ pub spec fn Tolerance.allows_marks(self, a: Mark, b: Mark) -> Bool {
   clocks_agree and -@distance.units <= a.distance.units - b.distance.units <= @distance.units
 }
 
-// Ranks pairs of observations, with the closest lowest. Clocks are at most 6 hours apart, so they
-// only settle a tie in distance.
+// Puts a distance and some hours in one number, which sorts by the distance first. Clocks are at
+// most 6 hours apart, so with each thousandth worth 7, they only settle a tie in distance.
+spec fn rank(thousandths: Int, hours: Int) -> Int { 7 * thousandths + hours }
+
+// Ranks pairs of observations, with the closest lowest.
 pub spec fn separation(a: Observation, b: Observation) -> Int {
   opaque
 
@@ -34,7 +37,7 @@ pub spec fn separation(a: Observation, b: Observation) -> Int {
 
   along = max(units_apart(a.start, b.start), units_apart(a.last(), b.last()))
   around = max(hours_apart(a.start, b.start), hours_apart(a.last(), b.last()))
-  7 * along + around
+  rank(along, around)
 }
 
 spec fn units_apart(a: Mark, b: Mark) -> Int { (a.distance.units - b.distance.units).abs() }
@@ -53,12 +56,15 @@ pub data Difference { distance: Distance, hours: Int }
 
 pub Difference is Ordered
 
+// Whether this is how far apart two observations are. Such differences sort as separations do.
+pub spec fn Difference.is_between(self, a: Observation, b: Observation) -> Bool {
+  0 <= @hours <= 6 and rank(@distance.units, @hours) == separation(a, b)
+}
+
 // Returns none if the two can't be of the same defect.
 pub fn Tolerance.compare(self, a: Observation, b: Observation) -> Difference? {
   claim (result is not none) == (@hours >= 0 and @allows(a, b))
-  claim if result is some(found) {
-    0 <= found.hours <= 6 and 7 * found.distance.units + found.hours == separation(a, b)
-  }
+  claim if result is some(found) { found.is_between(a, b) }
 
   if a.code != b.code or a.is_running() != b.is_running() { return none }
   near = try difference(a.start, b.start)
