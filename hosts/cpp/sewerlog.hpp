@@ -77,6 +77,8 @@ template <class List> auto take_list(List list) {
   return std::vector(list.data, list.data + list.size);
 }
 
+// `call` takes a function that returns its result, but sewerlog_Survey_reversed writes its result
+// through a pointer. This adapts it, so that reversing also throws if memory runs out.
 inline sewerlog_Survey reversed(const sewerlog_Survey *survey) {
   sewerlog_Survey result;
   sewerlog_Survey_reversed(survey, &result);
@@ -213,7 +215,9 @@ inline Combined combine(const Survey &first, const Survey &second, sewerlog_Tole
 
 } // namespace sewerlog
 
-// `auto [stretch, condition] = section` still compiles, though a section now has a grade too.
+// A section has three fields, so C++ would want three names in a structured binding. But existing
+// callers write `auto [stretch, condition] = section`, with two. These declarations make a section
+// act as a tuple of just those two, so that such code compiles. Read the third as `section.grade`.
 template <> struct std::tuple_size<sewerlog_Section> : std::integral_constant<size_t, 2> {};
 template <size_t index> struct std::tuple_element<index, sewerlog_Section>
     : std::conditional<index == 0, sewerlog_Stretch, sewerlog_Condition> {};
