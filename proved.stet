@@ -68,7 +68,7 @@ pub proof fn reversing_twice_restores(survey: Survey) {
   claim survey.reversed().reversed() == survey
 }
 
-// **Either end.** A reversed survey has the same sections, measured from the other end.
+// **Reversal.** A reversed survey has the same sections, measured from the other end.
 pub proof fn reversing_mirrors_the_sections(survey: Survey) {
   claim are_mirrored(sections(survey), sections(survey.reversed()), survey.pipe.length)
 
@@ -76,7 +76,7 @@ pub proof fn reversing_mirrors_the_sections(survey: Survey) {
   opposites_have_mirrored_sections(Findings.of(survey), Findings.of(survey.reversed()))
 }
 
-// **Either end,** with any reach.
+// **Reversal.** The sections are the same from the other end with any reach, too.
 pub proof fn reversing_mirrors_the_rows(survey: Survey, reach: Measure) {
   claim if sections_with_reach(survey, reach) returns our_map
       and sections_with_reach(survey.reversed(), reach) returns their_map {

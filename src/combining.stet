@@ -55,7 +55,7 @@ export fn combine(first: Survey, second: Survey, limit: Tolerance) -> Combined f
     }
   }
 
-  // **Wall.** A merge never understates how much of the wall is damaged, or overstates it.
+  // **Nothing lost.** A merge never understates how much of the wall is damaged, or overstates it.
   claim if succeeds {
     every k, source in result.sources {
       if source.first is some(i) and source.second is some(j) {
