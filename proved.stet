@@ -85,6 +85,8 @@ pub proof fn reversing_mirrors_the_rows(survey: Survey, reach: Measure) {
 
   (ours, theirs) = (Findings.of(survey), Findings.of(survey.reversed()))
   (our_rows, their_rows) = (with_rows(ours, reach), with_rows(theirs, reach))
+
+  // Each defect from one end is a defect from the other.
   reversing_gives_the_opposite(survey)
 
   // Each row from one end is a row from the other, and so the sections are the same.

@@ -110,11 +110,6 @@ pub fn sections_of(found: Findings) -> List<Section> {
 
   prove every at: Int {
     if is_touched(not_sound, at) { not is_sound_around(found, at) }
-  } by {
-    if not is_covered(not_sound, at - 1) and not is_covered(not_sound, at) {
-      prove any gap in unseen { gap.end.units == at }
-        or any section in defective { section.stretch.end.units == at }
-    }
   }
 
   laid_out(unseen, defective, sound)

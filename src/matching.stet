@@ -247,10 +247,6 @@ fn Pool.closest_to(self, target: Observation, seen: [Stretch], limit: Tolerance)
     }
   })
 
-  prove every each in seen {
-    if each.contains(target.extent()) { each == run }
-  }
-
   var best: (Difference, Size)? = none
   for at, index in @by_code_and_start[skipped..] {
     invariant if best is some((difference, chosen)) {

@@ -49,16 +49,4 @@ pub proof fn worse_findings_are_no_milder(fewer: Findings, more: Findings) {
     prove more.has_grade(section.grade, sliver)
     prove is_shown(after, sliver, :defective)
   }
-
-  prove every section in before {
-    if section.condition == :defective and section.stretch.start == section.stretch.end {
-      any other in after {
-        other.is_as_bad_as(section.grade) and other.stretch.contains(section.stretch)
-      }
-    }
-  } by {
-    prove any each in more.defects {
-      each.grade == section.grade and each.extent == section.stretch
-    }
-  }
 }

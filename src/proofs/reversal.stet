@@ -48,8 +48,9 @@ pub proof fn reversing_gives_the_opposite(survey: Survey) {
   claim has_counterparts(ours, theirs) and has_counterparts(theirs, ours)
   claim are_opposite(ours, theirs)
 
-  // An observation's counterpart is the one with its index.
   turned = survey.reversed()
+
+  // An observation's counterpart is the one with its index.
   prove every i, each in survey.observations {
     each.extent().faces(turned.observations[i].extent(), survey.pipe.length)
       and survey.grade_of(each) == turned.grade_of(turned.observations[i])

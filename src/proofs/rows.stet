@@ -54,7 +54,6 @@ proof fn row_is_spanned(
   if a.extent.end < b.extent.start {
     spec between = Stretch { start: a.extent.end, end: b.extent.start }
     stretch.covered_part_is_inside_one(found.seen, between)
-    prove is_inside_one(parts, a.extent) and is_inside_one(parts, b.extent)
     prove every gap in gaps { gap.is_clear_of(between) or between.contains(gap) }
   }
 }

@@ -76,12 +76,14 @@ pub spec fn is_map_of(all: [Section], found: Findings) -> Bool {
     and every each in found.defects { is_on_the_map(all, each.extent, each.grade) }
 }
 
-// It's the same as the section that has its first sliver, since neither can end inside the other.
+// A map has every sound or unseen section that's true to its findings.
 pub proof fn what_belongs_is_a_section(found: Findings, all: [Section], section: Section) {
   require is_map_of(all, found), section.belongs_to(found), section.condition != :defective
   claim all.has(section)
 
   spec first = section.stretch.start.units
+
+  // It's the same as the section that has its first sliver, since neither can end inside the other.
   prove every other in all {
     if other.stretch.covers(first) { other == section }
   }
